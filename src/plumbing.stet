@@ -47,6 +47,10 @@ pub spec fn path_beats(pipe: Pipe, a: Shower, b: Shower) -> Int {
   own + path_beats(left, a, b) + path_beats(right, a, b)
 }
 
+pub proof fn path_is_two_way(pipe: Pipe, a: Shower, b: Shower) {
+  claim path_beats(pipe, a, b) == path_beats(pipe, b, a)
+}
+
 // Adds up the pipes that feed both showers, which is how far down the ways to them fork. For a
 // shower and itself, that's the whole way down to it.
 pub spec fn fork_depth(pipe: Pipe, a: Shower, b: Shower) -> Int {

@@ -1,0 +1,53 @@
+// The neighbors, who will sing a limited number of duets.
+//
+// A Choir is all that the program's method is given, so keep it from telling anything about the
+// plumbing except by `sing`. It's unique so that nobody can try duets on a copy.
+import ./notebook { Duet, Notebook }
+import ./plumbing { Plumbing, Shower, ShowerCount, path_beats }
+
+pub unique type Choir {
+  hidden: Plumbing,
+  pub readonly allowance: Size,
+  pub readonly notebook: Notebook = Notebook {},
+}
+  claim @notebook.duets.size <= @allowance
+  claim every duet in @notebook.duets { duet.beats == path_beats(@hidden.trunk, duet.a, duet.b) }
+
+// The duet that couldn't be sung.
+pub data NoDuetsLeft { a: Shower, b: Shower }
+
+// Only claims can call this, so it lets proofs see the plumbing without letting code see it.
+pub spec fn Choir.truth(self) -> Plumbing { @hidden }
+
+pub fn Choir.new(hidden: Plumbing, allowance: Size) -> Choir { Choir { hidden, allowance } }
+
+pub fn Choir.showers(self) -> ShowerCount { @hidden.showers }
+
+pub fn Choir.duets_left(self) -> Size { @allowance - @notebook.duets.size }
+
+// Returns how many beats a note takes between two showers. A repeat is free.
+pub fn Choir.sing(edit self, a: Shower, b: Shower) -> Int {
+  require a != b, a < @showers(), b < @showers()
+
+  spec is_new = not (old @notebook).duets.any(duet => duet.is_between(a, b))
+  claim fails == (is_new and old @duets_left() == 0)
+  claim if succeeds { result == path_beats(@truth().trunk, a, b) }
+  claim if succeeds and is_new {
+    @notebook.duets == old @notebook.duets + [Duet { a, b, beats: result }]
+  } else {
+    @notebook == old @notebook
+  }
+
+  claim @truth() == old @truth() and @allowance == old @allowance
+
+  if @notebook.delay(a, b) is some(beats) {
+    proof plumbing.path_is_two_way(@hidden.trunk, a, b)
+    return beats
+  }
+
+  if @duets_left() == 0 { fail NoDuetsLeft { a, b } }
+
+  beats = @hidden.delay(a, b)
+  @notebook.duets.push(Duet { a, b, beats })
+  beats
+}

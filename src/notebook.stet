@@ -1,0 +1,16 @@
+// The duets that have been heard so far.
+import ./plumbing { Shower }
+
+pub data Duet { a: Shower, b: Shower, beats: Int }
+
+// A note takes as long one way as the other, so the order doesn't matter.
+pub fn Duet.is_between(self, a: Shower, b: Shower) -> Bool {
+  (@a == a and @b == b) or (@a == b and @b == a)
+}
+
+pub data Notebook { duets: List<Duet> = [] }
+
+// Returns none if these two haven't sung together.
+pub fn Notebook.delay(self, a: Shower, b: Shower) -> Int? {
+  @duets.first_where(duet => duet.is_between(a, b))?.beats
+}
