@@ -1,0 +1,117 @@
+// The player's diagram. It may be in several pieces, but it never has a loop, a shower with two
+// pipes or a junction with four. A junction exists for as long as a pipe names it.
+import ./neighbors
+import ./plumbing { Beats, Shower, ShowerCount }
+
+pub type Place = shower(Shower) | junction(Text)
+
+pub fn Place.label(self) -> Text {
+  match self {
+    :shower(shower) => neighbors.name(shower)
+    :junction(name) => name
+  }
+}
+
+// How many pipes meet here once the diagram is finished.
+fn Place.sockets(self) -> Int {
+  match self {
+    :shower(_) => 1
+    :junction(_) => 3
+  }
+}
+
+pub data Link { from: Place, to: Place, beats: Beats }
+
+fn Link.joins(self, a: Place, b: Place) -> Bool {
+  (@from == a and @to == b) or (@from == b and @to == a)
+}
+
+pub type Diagram { pub readonly showers: ShowerCount, pub readonly links: List<Link> = [] }
+
+// Why an edit wasn't made.
+pub type Refusal =
+  | makes_loop
+  | is_full(Place)
+  | too_many_junctions(most: Int)
+  | no_such_pipe(Place, Place)
+
+pub fn Diagram.new(showers: ShowerCount) -> Diagram { Diagram { showers } }
+
+// The pipes at a place, each turned to lead away from it.
+pub fn Diagram.links_from(self, place: Place) -> List<Link> {
+  var found = List<Link>()
+  for link in @links {
+    if link.from == place { found.push(link) }
+    if link.to == place {
+      found.push(Link { from: place, to: link.from, beats: link.beats })
+    }
+  }
+
+  found
+}
+
+// The other pipes at the far end of this one.
+pub fn Diagram.links_after(self, link: Link) -> List<Link> {
+  @links_from(link.to).filter(next => next.to != link.from)
+}
+
+pub fn Diagram.junctions(self) -> List<Place> {
+  var found = List<Place>()
+  for link in @links {
+    if link.from is :junction(_) { found.push_unique(link.from) }
+    if link.to is :junction(_) { found.push_unique(link.to) }
+  }
+
+  found
+}
+
+// Every shower, and then every junction.
+pub fn Diagram.places(self) -> List<Place> {
+  List.filled_by(@showers, shower => Place.shower(shower)) + @junctions()
+}
+
+fn Diagram.route_by(self, choices: [Link], to: Place) -> List<Link>? {
+  for link in choices {
+    if link.to == to { return [link] }
+    if @route_by(@links_after(link), to) is some(rest) { return [link] + rest }
+  }
+
+  none
+}
+
+// The pipes from one place to another, in order, or none if they aren't joined.
+pub fn Diagram.route(self, from: Place, to: Place) -> List<Link>? {
+  if from == to { return [] }
+  @route_by(@links_from(from), to)
+}
+
+pub fn Diagram.delay(self, a: Shower, b: Shower) -> Int? {
+  @route(:shower(a), :shower(b)).map(route => route.sum(link => link.beats))
+}
+
+// Adds a pipe, or changes its length if it's there already.
+pub fn Diagram.lay(edit self, link: Link) {
+  claim if fails { self == old self }
+
+  if @links.find_where(laid => laid.joins(link.from, link.to)) is some(at) {
+    @links[at].beats = link.beats
+    return
+  }
+
+  if @route(link.from, link.to) is not none { fail Refusal.makes_loop }
+  for place in [link.from, link.to] {
+    if @links_from(place).size == place.sockets() { fail Refusal.is_full(place) }
+  }
+
+  grown = Diagram { showers: @showers, links: @links + [link] }
+  most = @showers - 2  // Each shower after the second needs one junction.
+  if grown.junctions().size > most { fail Refusal.too_many_junctions(most) }
+  self = grown
+}
+
+pub fn Diagram.cut(edit self, a: Place, b: Place) {
+  claim if fails { self == old self }
+
+  at = @links.find_where(link => link.joins(a, b)) else fail Refusal.no_such_pipe(a, b)
+  _ = @links.remove(at)
+}
