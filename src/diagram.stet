@@ -34,6 +34,9 @@ pub type Refusal =
   | is_full(Place)
   | too_many_junctions(most: Int)
   | no_such_pipe(Place, Place)
+  | has_no_pipe(Shower)
+  | not_joined(Place, Place)
+  | past_the_end(length: Int)
 
 pub fn Diagram.new(showers: ShowerCount) -> Diagram { Diagram { showers } }
 
@@ -114,4 +117,61 @@ pub fn Diagram.cut(edit self, a: Place, b: Place) {
 
   at = @links.find_where(link => link.joins(a, b)) else fail Refusal.no_such_pipe(a, b)
   _ = @links.remove(at)
+}
+
+// The first of j1, j2 and so on that isn't in use.
+fn Diagram.spare_junction(self) -> Place {
+  used = @junctions()
+  var number = 1
+  while used.has(:junction("j{number}")) { number += 1 }
+  :junction("j{number}")
+}
+
+// A branch of `beats` to a shower, which leaves the path between two places `along` beats from the
+// first.
+pub data Tap { shower: Shower, from: Place, to: Place, along: Beats, beats: Beats }
+
+// Returns the junction that's so far along a path, after splitting a pipe if there's none there.
+fn Diagram.junction_along(edit self, from: Place, to: Place, along: Beats) -> Place {
+  route = @route(from, to) else fail Refusal.not_joined(from, to)
+  var passed = 0
+  for link in route {
+    rest = along - passed
+    if rest == link.beats and link.to is :junction(_) { return link.to }
+    if rest < link.beats {
+      junction = @spare_junction()
+      @cut(link.from, link.to)
+      @lay(Link { from: link.from, to: junction, beats: rest })
+      @lay(Link { from: junction, to: link.to, beats: link.beats - rest })
+      return junction
+    }
+
+    passed += link.beats
+    if passed == along { break }  // It's at the shower where the path ends.
+  }
+
+  fail Refusal.past_the_end(passed)
+}
+
+pub fn Diagram.tap(edit self, tap: Tap) {
+  claim if fails { self == old self }
+
+  shower = Place.shower(tap.shower)
+  if not @links_from(shower).is_empty() { fail Refusal.is_full(shower) }
+
+  var changed = self
+  junction = changed.junction_along(tap.from, tap.to, tap.along)
+  changed.lay(Link { from: junction, to: shower, beats: tap.beats })
+  self = changed
+}
+
+// Takes out a shower's pipe. If that leaves its junction as a mere bend, the two other pipes become
+// one, so this undoes a tap.
+pub fn Diagram.unhook(edit self, shower: Shower) {
+  [own] = @links_from(:shower(shower)) else fail Refusal.has_no_pipe(shower)
+  @cut(own.from, own.to)
+  if @links_from(own.to) is [one, other] {
+    @links.retain(link => link.from != own.to and link.to != own.to)
+    @lay(Link { from: one.to, to: other.to, beats: one.beats + other.beats })
+  }
 }
