@@ -1,17 +1,28 @@
 // Reads a line that the player typed.
+import ./diagram { Edit, Link, Place, Tap }
 import ./neighbors
-import ./plumbing { Shower, ShowerCount }
+import ./plumbing { Beats, Shower, ShowerCount }
 
-pub type Command = duet(Shower, Shower) | notes | help | quit
+pub type Command = duet(Shower, Shower) | notes | change(Edit) | undo | diagram | help | quit
 
 // What to tell the player about a line that isn't a command.
 pub data Mistake { message: Text }
 
 pub const help = """
-  duet A B          Hear how many beats a note takes from A to B. Just "a b" works too.
-  notes             List the duets that you've heard.
-  help, quit
-  A neighbor's initial will do for their name.
+  Listen
+    duet A B       Hear how many beats a note takes from A to B. Or just: a b
+    notes          List the duets that you've heard.
+  Draw
+    pipe A x 3     Lay a pipe of 3 beats from A to a junction that you call x.
+                   Either end can be a shower or a junction.
+    tap C A B 5 2  Make a junction on the path from A to B, 5 beats from A,
+                   and lay a pipe of 2 beats from there to C.
+    cut A x        Take out a pipe. "cut C" takes out C, and mends the gap.
+    undo           Take back your last change.
+    diagram        Show what you've drawn.
+  Finish
+    quit           Leave.
+  An initial will do for a name. Only new duets use up hot water.
   """
 
 fn parse_shower(word: Str, showers: ShowerCount) -> Shower {
@@ -29,6 +40,24 @@ fn parse_duet(one: Str, other: Str, showers: ShowerCount) -> Command {
   :duet(a, b)
 }
 
+// Longer than any path in any building.
+const max_beats = 999
+
+fn parse_beats(word: Str) -> Beats {
+  if word.to_int() is some(beats) and 1 <= beats <= max_beats { return beats }
+  fail Mistake { message: "A length is a whole number of beats, from 1 to {max_beats}." }
+}
+
+// Any word that isn't a neighbor names a junction.
+fn parse_place(word: Str, showers: ShowerCount) -> Place {
+  if neighbors.find(word, showers) is some(shower) { return :shower(shower) }
+  if word[0].is_letter() and word.bytes.all(byte => byte.is_letter() or byte.is_digit()) {
+    return :junction(word)
+  }
+
+  fail Mistake { message: "A junction's name is a letter from a to z, and then letters or digits." }
+}
+
 fn usage(example: Str) -> Mistake { Mistake { message: "Write it like this: {example}" } }
 
 pub fn parse(line: Str, showers: ShowerCount) -> Command {
@@ -38,6 +67,25 @@ pub fn parse(line: Str, showers: ShowerCount) -> Command {
     ["duet", ..] => fail usage("duet Ada Bo")
     [a, b] if neighbors.find(a, showers) is not none => parse_duet(a, b, showers)
     ["notes"] => :notes
+    ["pipe", from, to, beats] => :change(:lay(Link {
+      from: parse_place(from, showers),
+      to: parse_place(to, showers),
+      beats: parse_beats(beats),
+    }))
+    ["pipe", ..] => fail usage("pipe Ada x 3")
+    ["tap", shower, from, to, along, beats] => :change(:tap(Tap {
+      shower: parse_shower(shower, showers),
+      from: parse_place(from, showers),
+      to: parse_place(to, showers),
+      along: parse_beats(along),
+      beats: parse_beats(beats),
+    }))
+    ["tap", ..] => fail usage("tap Cleo Ada Bo 5 2")
+    ["cut", a, b] => :change(:cut(parse_place(a, showers), parse_place(b, showers)))
+    ["cut", shower] => :change(:unhook(parse_shower(shower, showers)))
+    ["cut", ..] => fail usage("cut Ada x")
+    ["undo"] => :undo
+    ["diagram"] => :diagram
     ["help"] | ["?"] => :help
     ["quit"] => :quit
     else => fail Mistake { message: "That isn't a command. Type \"help\" for the list." }

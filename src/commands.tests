@@ -7,3 +7,17 @@ test "a duet takes two different neighbors from this building" {
     ..,
   }
 }
+
+test "a word that isn't one of this building's neighbors names a junction" {
+  expect parse("pipe A Tee2 3", 3)
+    == :change(:lay(Link { from: :shower(0), to: :junction("tee2"), beats: 3 }))
+  expect parse("cut d c", 3) == :change(:cut(:junction("d"), :shower(2)))
+  expect parse("cut d c", 4) == :change(:cut(:shower(3), :shower(2)))
+}
+
+test "a bad length or junction name is refused" {
+  beats = each("0", "-1", "1.5", "1000", "99999999999999999999", "x", "")
+  expect parse("pipe a x {beats}", 3) fails Mistake { .. }
+  expect parse("tap c a b {beats} 1", 3) fails Mistake { .. }
+  expect parse("pipe a {each("3", "é", "x\u{1b}")} 3", 3) fails Mistake { .. }
+}

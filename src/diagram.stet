@@ -1,6 +1,7 @@
 // The player's diagram. It may be in several pieces, but it never has a loop, a shower with two
 // pipes or a junction with four. A junction exists for as long as a pipe names it.
 import ./neighbors
+import ./notebook { Duet, Notebook }
 import ./plumbing { Beats, Shower, ShowerCount }
 
 pub type Place = shower(Shower) | junction(Text)
@@ -174,4 +175,28 @@ pub fn Diagram.unhook(edit self, shower: Shower) {
     @links.retain(link => link.from != own.to and link.to != own.to)
     @lay(Link { from: one.to, to: other.to, beats: one.beats + other.beats })
   }
+}
+
+pub type Edit = lay(Link) | cut(Place, Place) | tap(Tap) | unhook(Shower)
+
+pub fn Diagram.apply(edit self, change: Edit) {
+  match change {
+    :lay(link) => @lay(link)
+    :cut(a, b) => @cut(a, b)
+    :tap(tap) => @tap(tap)
+    :unhook(shower) => @unhook(shower)
+  }
+}
+
+// A duet that came out differently from how the diagram has it.
+pub data Clash { heard: Duet, drawn: Int }
+
+pub fn Diagram.first_clash(self, notes: Notebook) -> Clash? {
+  for heard in notes.duets {
+    if @delay(heard.a, heard.b) is some(drawn) and drawn != heard.beats {
+      return Clash { heard, drawn }
+    }
+  }
+
+  none
 }

@@ -76,7 +76,7 @@ type Spot = Int where 0 <= it < 9
 type Resident = Int where 0 <= it < 5
 type Short = Int where 1 <= it <= 6
 
-type Edit =
+type Move =
   | lay(Spot, Spot, Short)
   | cut(Spot, Spot)
   | tap(Resident, Spot, Spot, Short, Short)
@@ -86,7 +86,7 @@ fn place_of(spot: Spot) -> Place {
   if spot < 5 { :shower(spot) } else { at("j{spot - 4}") }
 }
 
-test "no run of edits makes a loop, crowds a junction or gets a delay wrong" (edits: List<Edit>) {
+test "no run of edits makes a loop, crowds a junction or gets a delay wrong" (edits: List<Move>) {
   var made = Diagram(5)
   for change in edits {
     {

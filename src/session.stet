@@ -3,15 +3,24 @@ import unicode
 import ./buildings { BuildingNumber }
 import ./choir { Choir }
 import ./commands { Command }
+import ./diagram { Diagram, Edit }
+import ./drawing
 import ./method
 import ./neighbors { initial, name }
 import ./plumbing { Shower, ShowerCount }
+import ./wording
 
-pub type Session { number: BuildingNumber, choir: Choir, has_quit: Bool = false }
+pub type Session {
+  number: BuildingNumber,
+  choir: Choir,
+  plan: Diagram,
+  earlier_plans: List<Diagram> = [],
+  has_quit: Bool = false,
+}
 
 pub fn Session.new(number: BuildingNumber, showers: ShowerCount) -> Session {
   hidden = buildings.plumbing_of(number, showers)
-  Session { number, choir: Choir(hidden, method.allowance(showers)) }
+  Session { number, choir: Choir(hidden, method.allowance(showers)), plan: Diagram(showers) }
 }
 
 pub fn Session.is_over(self) -> Bool { @has_quit }
@@ -38,6 +47,9 @@ pub fn Session.reply(edit self, line: Str) -> Text {
   match command {
     :duet(a, b) => @duet(a, b)
     :notes => @notes()
+    :change(change) => @change(change)
+    :undo => @undo()
+    :diagram => @diagram()
     :help => commands.help
     :quit => {
       @has_quit = true
@@ -54,7 +66,15 @@ fn Session.duet(edit self, a: Shower, b: Shower) -> Text {
   is_repeat = @choir.notebook.delay(a, b) is not none
   beats = @choir.sing(a, b) catch _ { return "The hot water has run out, so nobody will sing." }
   heard = "{name(a)} sings, and {name(b)} joins in {beats} beats later."
-  if is_repeat { "{heard} You'd heard that, so it's free." } else { "{heard} {@duets_left()}" }
+  cost = if is_repeat { "You'd heard that, so it's free." } else { @duets_left() }
+  drawn = @plan.delay(a, b) else return "{heard} {cost}"
+  verdict = if drawn == beats {
+    "Your diagram agrees."
+  } else {
+    "But your diagram makes it {drawn}."
+  }
+
+  "{heard} {cost}\n{verdict}"
 }
 
 // A table like a road map's, with a dot for each pair that hasn't sung.
@@ -69,4 +89,23 @@ fn Session.notes(self) -> Text {
   var alignments = List.filled(showers, unicode.Align.right)
   alignments[0] = :left
   "{unicode.format_table(rows, alignments)}{@duets_left()}"
+}
+
+fn Session.change(edit self, change: Edit) -> Text {
+  before = @plan
+  @plan.apply(change) catch refusal { return wording.refusal(refusal) }
+  @earlier_plans.push(before)
+  @diagram()
+}
+
+fn Session.undo(edit self) -> Text {
+  @plan = @earlier_plans.pop() else return "There's nothing to undo."
+  @diagram()
+}
+
+fn Session.diagram(self) -> Text {
+  if @plan.links.is_empty() { return "Your diagram is empty." }
+  picture = drawing.draw(@plan)
+  clash = @plan.first_clash(@choir.notebook) else return picture
+  "{picture}\n{wording.clash(clash)}"
 }

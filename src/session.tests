@@ -1,0 +1,51 @@
+// Building 1 has these pipes when it has five showers:
+//
+//   Ada ─4─ x ─3─ y ─7─ z ─5─ Bo
+//           │     │     └──3─ Eve
+//           │     └──1─ Dev
+//           └──1─ Cleo
+fn five_showers() -> Session { Session(1, 5) }
+
+// Types each line, and returns the last reply.
+fn Session.say(edit self, lines: [Text]) -> Text {
+  var last = ""
+  for line in lines { last = @reply(line) }
+  last
+}
+
+test "a repeat or a mistake costs nothing" {
+  var game = five_showers()
+  expect game.reply("a b") == "Ada sings, and Bo joins in 19 beats later. 8 duets left."
+  expect game.reply("b a").ends_with("19 beats later. You'd heard that, so it's free.")
+  expect game.say(["a a", "a f", "duet", "sing a c", "notes"]).ends_with("8 duets left.")
+}
+
+test "the notes show each duet" {
+  var game = five_showers()
+  expect game.say(["a b", "c a", "d e", "notes"]) == """
+           A  B  C   D
+    Bo    19
+    Cleo   5  .
+    Dev    .  .  .
+    Eve    .  .  .  11
+    6 duets left.
+    """
+}
+
+test "a change is drawn, and undo takes back the last one that was made" {
+  var game = five_showers()
+  expect game.reply("pipe a b 19") == "  Ada ─19─ Bo"
+  expect game.reply("tap c a b 4 1") == "  Ada ─4─ j1 ─15─ Bo\n          └───1─ Cleo"
+  expect game.reply("pipe d j1 2").starts_with("Junction j1 has three pipes already.")
+  expect game.reply("undo") == "  Ada ─19─ Bo"
+  expect game.reply("undo") == "Your diagram is empty."
+  expect game.reply("undo") == "There's nothing to undo."
+}
+
+test "the diagram is compared with the duets that were heard, and no others" {
+  var game = five_showers()
+  expect game.reply("pipe a b 7") == "  Ada ─7─ Bo"
+  expect game.reply("a b").ends_with("\nBut your diagram makes it 7.")
+  expect game.reply("diagram").ends_with("makes it 7 from Ada to Bo, but you heard 19.")
+  expect game.say(["pipe a b 19", "a b"]).ends_with("\nYour diagram agrees.")
+}
