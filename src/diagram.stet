@@ -121,7 +121,7 @@ pub fn Diagram.cut(edit self, a: Place, b: Place) {
 }
 
 // The first of j1, j2 and so on that isn't in use.
-fn Diagram.spare_junction(self) -> Place {
+pub fn Diagram.spare_junction(self) -> Place {
   used = @junctions()
   var number = 1
   while used.has(:junction("j{number}")) { number += 1 }
