@@ -4,8 +4,8 @@
 - The spec doesn't say how many pipes meet at a junction. Here it's always three, and the player is
   told so. A junction of two can't be heard at all, and if any number could meet, some buildings
   would need a duet for every pair of showers.
-- It doesn't say whether a wrong answer ends the game. Here it costs a duet, so that guessing can't
-  get around the allowance, and it ends the game only when there's no duet left to pay with.
+- It doesn't say whether a wrong answer ends the game. Here it costs a duet, so that guesses aren't
+  free, and it ends the game only when there's no duet left to pay with.
 
 ## What must always hold
 1. Every delay that I'm told is the exact sum of the pipes on the only path between the two showers.

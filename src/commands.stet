@@ -3,7 +3,15 @@ import ./diagram { Edit, Link, Place, Tap }
 import ./neighbors
 import ./plumbing { Beats, Shower, ShowerCount }
 
-pub type Command = duet(Shower, Shower) | notes | change(Edit) | undo | diagram | help | quit
+pub type Command =
+  | duet(Shower, Shower)
+  | notes
+  | change(Edit)
+  | undo
+  | diagram
+  | check
+  | help
+  | quit
 
 // What to tell the player about a line that isn't a command.
 pub data Mistake { message: Text }
@@ -21,8 +29,10 @@ pub const help = """
     undo           Take back your last change.
     diagram        Show what you've drawn.
   Finish
+    check          Put your diagram to the test. If it fits all that you've heard
+                   and is still wrong, that costs a duet, or else the game.
     quit           Leave.
-  An initial will do for a name. Only new duets use up hot water.
+  An initial will do for a name. Drawing, repeats and slips are free.
   """
 
 fn parse_shower(word: Str, showers: ShowerCount) -> Shower {
@@ -86,6 +96,7 @@ pub fn parse(line: Str, showers: ShowerCount) -> Command {
     ["cut", ..] => fail usage("cut Ada x")
     ["undo"] => :undo
     ["diagram"] => :diagram
+    ["check"] => :check
     ["help"] | ["?"] => :help
     ["quit"] => :quit
     else => fail Mistake { message: "That isn't a command. Type \"help\" for the list." }

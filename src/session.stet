@@ -1,32 +1,30 @@
 // One game as a conversation: each line from the player gets a reply. It uses no ports.
 import unicode
+import ./answer
 import ./buildings { BuildingNumber }
-import ./choir { Choir }
 import ./commands { Command }
-import ./diagram { Diagram, Edit }
+import ./diagram { Clash, Diagram, Edit }
 import ./drawing
-import ./method
+import ./game { Game }
 import ./neighbors { initial, name }
 import ./plumbing { Shower, ShowerCount }
 import ./wording
 
 pub type Session {
   number: BuildingNumber,
-  choir: Choir,
+  game: Game,
   plan: Diagram,
   earlier_plans: List<Diagram> = [],
-  has_quit: Bool = false,
+  pub readonly is_over: Bool = false,
 }
 
 pub fn Session.new(number: BuildingNumber, showers: ShowerCount) -> Session {
   hidden = buildings.plumbing_of(number, showers)
-  Session { number, choir: Choir(hidden, method.allowance(showers)), plan: Diagram(showers) }
+  Session { number, game: Game(hidden), plan: Diagram(showers) }
 }
 
-pub fn Session.is_over(self) -> Bool { @has_quit }
-
 pub fn Session.welcome(self) -> Text {
-  showers = @choir.showers()
+  showers = @game.showers()
   """
     VOICES IN THE PIPES, building {@number}
 
@@ -38,33 +36,39 @@ pub fn Session.welcome(self) -> Text {
     A pipe is 1 to {buildings.longest_pipe} beats long. When two neighbors sing a duet, you learn how
     many beats the note takes along the pipes between them.
 
-    The hot water will last for {@choir.allowance} duets. Try "duet Ada Bo", or "help".
+    The hot water will last for {@game.choir.allowance} duets. Try "duet Ada Bo", or "help".
     """
 }
 
 pub fn Session.reply(edit self, line: Str) -> Text {
-  command = commands.parse(line, @choir.showers()) catch mistake { return mistake.message }
+  command = commands.parse(line, @game.showers()) catch mistake { return mistake.message }
   match command {
     :duet(a, b) => @duet(a, b)
     :notes => @notes()
     :change(change) => @change(change)
     :undo => @undo()
     :diagram => @diagram()
+    :check => @check()
     :help => commands.help
     :quit => {
-      @has_quit = true
+      @is_over = true
       "The pipes keep their secret. To try them again: {@options()}"
     }
   }
 }
 
-fn Session.options(self) -> Text { "--building {@number} --showers {@choir.showers()}" }
+fn Session.options(self) -> Text { "--building {@number} --showers {@game.showers()}" }
 
-fn Session.duets_left(self) -> Text { "{@choir.duets_left().with_noun("duet", "duets")} left." }
+fn Session.duets_left(self) -> Text {
+  "{@game.choir.duets_left().with_noun("duet", "duets")} left."
+}
 
 fn Session.duet(edit self, a: Shower, b: Shower) -> Text {
-  is_repeat = @choir.notebook.delay(a, b) is not none
-  beats = @choir.sing(a, b) catch _ { return "The hot water has run out, so nobody will sing." }
+  is_repeat = @game.choir.notebook.delay(a, b) is not none
+  beats = @game.sing(a, b) catch _ {
+    return "The hot water has run out. Finish your diagram, and \"check\" it."
+  }
+
   heard = "{name(a)} sings, and {name(b)} joins in {beats} beats later."
   cost = if is_repeat { "You'd heard that, so it's free." } else { @duets_left() }
   drawn = @plan.delay(a, b) else return "{heard} {cost}"
@@ -79,10 +83,11 @@ fn Session.duet(edit self, a: Shower, b: Shower) -> Text {
 
 // A table like a road map's, with a dot for each pair that hasn't sung.
 fn Session.notes(self) -> Text {
-  showers = @choir.showers()
+  showers = @game.showers()
   var rows: List<List<Text>> = [[""] + List.filled_by(showers - 1, shower => initial(shower))]
   for a in 1..showers {
-    delays = List.filled_by(a, b => @choir.notebook.delay(a, b).map(beats => "{beats}") else ".")
+    delays =
+      List.filled_by(a, b => @game.choir.notebook.delay(a, b).map(beats => "{beats}") else ".")
     rows.push([name(a)] + delays)
   }
 
@@ -106,6 +111,43 @@ fn Session.undo(edit self) -> Text {
 fn Session.diagram(self) -> Text {
   if @plan.links.is_empty() { return "Your diagram is empty." }
   picture = drawing.draw(@plan)
-  clash = @plan.first_clash(@choir.notebook) else return picture
+  clash = @plan.first_clash(@game.choir.notebook) else return picture
   "{picture}\n{wording.clash(clash)}"
+}
+
+fn Session.check(edit self) -> Text {
+  drawn = answer.plumbing_of(@plan) catch unfinished {
+    missing = neighbors.listed(unfinished.left_out.map(shower => name(shower)))
+    return "Not yet: your diagram has no path from Ada to {missing}."
+  }
+
+  match @game.judge(drawn) {
+    :right => {
+      @is_over = true
+      "That's it! The whole building comes in on the chord.\n{@score()}"
+    }
+    :contradicts(heard) => wording.clash(Clash { heard, drawn: drawn.delay(heard.a, heard.b) })
+    :disproved(heard) => """
+      Not quite. {name(heard.a)} and {name(heard.b)} try it out, and that takes a duet. {@duets_left()}
+      {wording.clash(Clash { heard, drawn: drawn.delay(heard.a, heard.b) })}
+      """
+    :lost => {
+      @is_over = true
+      "A sour note, and the water has run cold. This is how the pipes go:\n{@hidden_picture()}"
+    }
+  }
+}
+
+fn Session.hidden_picture(self) -> Text { drawing.draw(answer.diagram_of(@game.reveal())) }
+
+fn Session.score(self) -> Text {
+  used = @game.choir.notebook.duets.size
+  par = @game.par()
+  spent = "You used {used} of {@game.choir.allowance} duets"
+  if used < par {
+    return "{spent}, and beat Ada's own method, which takes {par}. Bravo!"
+  }
+
+  if used == par { return "{spent}, just as many as Ada's own method." }
+  "{spent}. Ada's own method takes {par}."
 }

@@ -49,3 +49,43 @@ test "the diagram is compared with the duets that were heard, and no others" {
   expect game.reply("diagram").ends_with("makes it 7 from Ada to Bo, but you heard 19.")
   expect game.say(["pipe a b 19", "a b"]).ends_with("\nYour diagram agrees.")
 }
+
+const all_but_eve: List<Text> = [
+  "pipe a x 4", "pipe x c 1", "pipe x y 3", "pipe y d 1", "pipe y b 12",
+]
+
+test "the right diagram wins" {
+  var game = five_showers()
+  expect game.say(all_but_eve + ["check"]) == "Not yet: your diagram has no path from Ada to Eve."
+  expect not game.is_over
+  expect game.say(["b e", "tap e b a 5 3", "check"]) == """
+    That's it! The whole building comes in on the chord.
+    You used 1 of 9 duets, and beat Ada's own method, which takes 7. Bravo!
+    """
+
+  expect game.is_over
+}
+
+test "a wrong diagram is disproved by a duet" {
+  var game = five_showers()
+  clash = "Your diagram makes it 10 from Bo to Eve, but you heard 8."
+  expect game.say(all_but_eve + ["tap e b a 6 4", "check"])
+    == "Not quite. Bo and Eve try it out, and that takes a duet. 8 duets left.\n{clash}"
+  expect game.reply("check") == clash
+  expect not game.is_over
+}
+
+test "with no duets left, a wrong diagram loses and the plumbing is shown" {
+  var game = five_showers()
+  expect game.say(["a b", "a c", "a d", "a e", "b c", "b d", "c d", "c e", "d e", "b e"])
+    .starts_with("The hot water has run out.")
+  expect game.say(all_but_eve + ["tap e b a 6 4", "check"]) == """
+    A sour note, and the water has run cold. This is how the pipes go:
+      Ada ─4─ j1 ─3─ j2 ─7─ j3 ─5─ Bo
+              │      │      └───3─ Eve
+              │      └───1─ Dev
+              └───1─ Cleo
+    """
+
+  expect game.is_over
+}

@@ -1,0 +1,61 @@
+// The rules of a game: what a duet or an answer costs, and when it's won or lost.
+import ./choir { Choir }
+import ./layout { is_same_layout }
+import ./method
+import ./notebook { Duet, Notebook }
+import ./plumbing { Plumbing, Shower, ShowerCount, path_beats }
+
+pub unique type Game { hidden: Plumbing, pub readonly choir: Choir }
+  claim @choir.truth() == @hidden
+  claim @choir.allowance == method.allowance(@hidden.showers)
+
+pub type Verdict =
+  | right
+  | contradicts(Duet)  // It goes against a duet that was heard already. That's free.
+  | disproved(Duet)    // It took this new duet to show that it's wrong.
+  | lost               // It's wrong, and there's no duet left to show why.
+
+pub fn Game.new(hidden: Plumbing) -> Game {
+  Game { hidden, choir: Choir(hidden, method.allowance(hidden.showers)) }
+}
+
+pub fn Game.showers(self) -> ShowerCount { @hidden.showers }
+
+pub fn Game.sing(edit self, a: Shower, b: Shower) -> Int {
+  require a != b, a < @showers(), b < @showers()
+  claim if succeeds { result == path_beats(@hidden.trunk, a, b) }
+
+  @choir.sing(a, b)
+}
+
+pub fn Game.judge(edit self, answer: Plumbing) -> Verdict {
+  require answer.showers == @showers()
+
+  claim (result is :right) == is_same_layout(answer.trunk, @hidden.trunk)
+  claim if result is :lost { @choir.duets_left() == 0 }
+  claim @choir.duets_left() == old @choir.duets_left() - if result is :disproved(_) { 1 } else { 0 }
+  claim @hidden == old @hidden
+
+  proof layout.delays_fix_the_layout(answer, @hidden)
+  for heard in @choir.notebook.duets {
+    if answer.delay(heard.a, heard.b) != heard.beats { return :contradicts(heard) }
+  }
+
+  (a, b) = layout.first_difference(answer, @hidden) else return :right
+  proof plumbing.path_is_two_way(answer.trunk, a, b)
+  proof plumbing.path_is_two_way(@hidden.trunk, a, b)
+  beats = @choir.sing(a, b) catch _ { return :lost }
+  :disproved(Duet { a, b, beats })
+}
+
+// How many duets the program's own method takes in this building, starting from nothing.
+pub fn Game.par(self) -> Int {
+  claim result <= @choir.allowance
+
+  var rehearsal = Choir(@hidden, @choir.allowance)
+  _ = method.solve(edit rehearsal) catch _ { panic("the allowance is enough for the method") }
+  rehearsal.notebook.duets.size
+}
+
+// Only for when the game is over.
+pub fn Game.reveal(self) -> Plumbing { @hidden }

@@ -1,0 +1,28 @@
+import ./samples { ada, bo, cleo, dev, eve, fork, row_house, tip }
+
+// Only Dev and Eve's duet tells this from the row house.
+fn near_miss() -> Plumbing {
+  trunk = fork(3, tip(2, bo), fork(4, tip(1, cleo), fork(6, tip(1, dev), tip(5, eve))))
+  Plumbing.of(5, trunk) else panic("it's a tree")
+}
+
+test "a wrong answer costs a duet the first time, and nothing the second" {
+  var game = Game(row_house())
+  expect game.judge(near_miss()) == :disproved(Duet { a: dev, b: eve, beats: 8 })
+  expect game.judge(near_miss()) == :contradicts(Duet { a: dev, b: eve, beats: 8 })
+  expect game.judge(row_house()) == :right
+  expect game.choir.duets_left() == 8
+}
+
+test "with no duets left, the right answer still wins, and a wrong one loses" {
+  var game = Game(row_house())
+  for a in ada..=cleo {
+    for b in a + 1..=eve { _ = game.sing(a, b) }
+  }
+
+  expect game.choir.duets_left() == 0
+  expect game.judge(near_miss()) == :lost
+  expect game.judge(row_house()) == :right
+}
+
+expect Game(row_house()).par() == 9
