@@ -54,6 +54,10 @@ pub fn Diagram.links_from(self, place: Place) -> List<Link> {
   found
 }
 
+pub fn Diagram.has_pipe(self, shower: Shower) -> Bool {
+  not @links_from(:shower(shower)).is_empty()
+}
+
 // The other pipes at the far end of this one.
 pub fn Diagram.links_after(self, link: Link) -> List<Link> {
   @links_from(link.to).filter(next => next.to != link.from)
@@ -158,12 +162,19 @@ pub fn Diagram.tap(edit self, tap: Tap) {
   claim if fails { self == old self }
 
   shower = Place.shower(tap.shower)
-  if not @links_from(shower).is_empty() { fail Refusal.is_full(shower) }
+  if @has_pipe(tap.shower) { fail Refusal.is_full(shower) }
 
   var changed = self
   junction = changed.junction_along(tap.from, tap.to, tap.along)
   changed.lay(Link { from: junction, to: shower, beats: tap.beats })
   self = changed
+}
+
+// Says why a tap would be refused, without making it.
+pub fn Diagram.refusal(self, tap: Tap) -> Refusal? {
+  var trial = copy self
+  trial.tap(tap) catch reason { return reason }
+  none
 }
 
 // Takes out a shower's pipe. If that leaves its junction as a mere bend, the two other pipes become

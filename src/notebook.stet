@@ -14,3 +14,10 @@ pub data Notebook { duets: List<Duet> = [] }
 pub fn Notebook.delay(self, a: Shower, b: Shower) -> Int? {
   @duets.first_where(duet => duet.is_between(a, b))?.beats
 }
+
+// Those who have sung with this shower, earliest first.
+pub fn Notebook.partners(self, shower: Shower) -> List<Shower> {
+  @duets.filter_map(duet => {
+    if duet.a == shower { duet.b } else if duet.b == shower { duet.a } else { none }
+  })
+}

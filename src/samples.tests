@@ -1,4 +1,6 @@
 // Plumbing that several modules' tests share.
+import random
+import ./notebook { Duet, Notebook }
 import ./plumbing { Beats, Pipe, Plumbing, Shower }
 
 pub const ada: Shower = 0
@@ -19,4 +21,21 @@ pub fn fork(beats: Beats, left: Pipe, right: Pipe) -> Pipe {
 pub fn row_house() -> Plumbing {
   trunk = fork(3, tip(2, bo), fork(4, tip(1, cleo), fork(5, tip(2, dev), tip(6, eve))))
   Plumbing.of(5, trunk) else panic("the sample is a tree")
+}
+
+pub fn notes_of(building: Plumbing, pairs: [(Shower, Shower)]) -> Notebook {
+  Notebook { duets: pairs.map(((a, b)) => Duet { a, b, beats: building.delay(a, b) }) }
+}
+
+// Up to five duets for each shower, chosen at random.
+pub fn random_notes(building: Plumbing, edit rng: random.Rng) -> Notebook {
+  var pairs = List<(Shower, Shower)>()
+  for b in 0..building.showers {
+    for a in 0..b {
+      pairs.push(if rng.chance(0.5) { (a, b) } else { (b, a) })
+    }
+  }
+
+  count = rng.between(0, 5 * building.showers)
+  notes_of(building, rng.sample(pairs, count))
 }

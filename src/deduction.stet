@@ -1,0 +1,75 @@
+// What follows from the duets that the player has heard, in whatever order they chose.
+//
+// The method in method.stet picks its own duets from the start. This has to make do with any notes,
+// and has nothing else to go on.
+import ./diagram { Diagram, Link, Tap }
+import ./notebook { Duet, Notebook }
+import ./plumbing { Shower, ShowerCount }
+import ./triangle { beats_to_junction }
+
+// The largest piece of the plumbing that the notes were found to settle.
+pub data Settled {
+  showers: List<Shower>,
+  known: Notebook,  // The duets that were heard, and then the other delays within the piece.
+}
+
+// Three showers, and the tap that would join `shower` to the path between the two others.
+pub data Sighting { a: Shower, b: Shower, shower: Shower, tap: Tap }
+
+// Returns none unless the notes have all three delays.
+pub fn sight(notes: Notebook, a: Shower, b: Shower, shower: Shower) -> Sighting? {
+  between = try notes.delay(a, b)
+  to_a = try notes.delay(a, shower)
+  to_b = try notes.delay(b, shower)
+  along = beats_to_junction(between, to_a, to_b)
+  tap = Tap { shower, from: :shower(a), to: :shower(b), along, beats: to_a - along }
+  Sighting { a, b, shower, tap }
+}
+
+// Finds a shower that has no pipe in the diagram yet, and three delays that say where it goes.
+pub fn next_sighting(plan: Diagram, notes: Notebook) -> Sighting? {
+  for shower in 0..plan.showers {
+    if plan.has_pipe(shower) { continue }
+    partners = notes.partners(shower)
+    for index, b in partners {
+      for a in partners[..index] {
+        sighting = sight(notes, a, b, shower) else continue
+        if plan.refusal(sighting.tap) is none { return sighting }
+      }
+    }
+  }
+
+  none
+}
+
+// Starts from one duet's path, and taps showers into it for as long as the notes allow.
+fn settle_from(start: Duet, notes: Notebook, showers: ShowerCount) -> Settled {
+  var plan = Diagram(showers), piece = Settled { showers: [start.a, start.b], known: notes }
+  plan.lay(Link { from: :shower(start.a), to: :shower(start.b), beats: start.beats }) catch _ {
+    panic("any pipe fits in an empty diagram")
+  }
+
+  while next_sighting(plan, piece.known) is some(sighting) {
+    plan.tap(sighting.tap) catch _ { panic("the tap was tried on a copy") }
+    for a in piece.showers {
+      if piece.known.delay(a, sighting.shower) is not none { continue }
+      beats = plan.delay(a, sighting.shower) else panic("the piece is joined up")
+      piece.known.duets.push(Duet { a, b: sighting.shower, beats })
+    }
+
+    piece.showers.push(sighting.shower)
+  }
+
+  piece
+}
+
+pub fn settle(notes: Notebook, showers: ShowerCount) -> Settled {
+  var best = Settled { showers: [], known: notes }
+  for start in notes.duets {
+    if best.showers.has(start.a) and best.showers.has(start.b) { continue }
+    piece = settle_from(start, notes, showers)
+    if piece.showers.size > best.showers.size { best = piece }
+  }
+
+  best
+}
