@@ -6,6 +6,8 @@ import ./plumbing { Beats, Shower, ShowerCount }
 pub type Command =
   | duet(Shower, Shower)
   | notes
+  | locate(Shower, Shower, Shower)
+  | example
   | change(Edit)
   | undo
   | diagram
@@ -20,6 +22,9 @@ pub const help = """
   Listen
     duet A B       Hear how many beats a note takes from A to B. Or just: a b
     notes          List the duets that you've heard.
+  Think
+    locate A B C   Work out where the paths between three showers meet.
+                   "locate" by itself shows an example.
   Draw
     pipe A x 3     Lay a pipe of 3 beats from A to a junction that you call x.
                    Either end can be a shower or a junction.
@@ -50,6 +55,17 @@ fn parse_duet(one: Str, other: Str, showers: ShowerCount) -> Command {
   :duet(a, b)
 }
 
+fn parse_locate(first: Str, second: Str, third: Str, showers: ShowerCount) -> Command {
+  a = parse_shower(first, showers)
+  b = parse_shower(second, showers)
+  c = parse_shower(third, showers)
+  if a == b or a == c or b == c {
+    fail Mistake { message: "That takes three different neighbors." }
+  }
+
+  :locate(a, b, c)
+}
+
 // Longer than any path in any building.
 const max_beats = 999
 
@@ -77,6 +93,9 @@ pub fn parse(line: Str, showers: ShowerCount) -> Command {
     ["duet", ..] => fail usage("duet Ada Bo")
     [a, b] if neighbors.find(a, showers) is not none => parse_duet(a, b, showers)
     ["notes"] => :notes
+    ["locate"] => :example
+    ["locate", a, b, c] => parse_locate(a, b, c, showers)
+    ["locate", ..] => fail usage("locate Ada Bo Cleo")
     ["pipe", from, to, beats] => :change(:lay(Link {
       from: parse_place(from, showers),
       to: parse_place(to, showers),

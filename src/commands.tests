@@ -21,3 +21,10 @@ test "a bad length or junction name is refused" {
   expect parse("tap c a b {beats} 1", 3) fails Mistake { .. }
   expect parse("pipe a {each("3", "é", "x\u{1b}")} 3", 3) fails Mistake { .. }
 }
+
+test "locating takes three different neighbors" {
+  expect parse("locate c a b", 3) == :locate(2, 0, 1)
+  expect parse("locate {each("a", "a b", "a a b", "a b a", "b a a", "a b d")}", 3) fails Mistake {
+    ..,
+  }
+}

@@ -6,6 +6,7 @@ import ./commands { Command }
 import ./diagram { Clash, Diagram, Edit }
 import ./drawing
 import ./game { Game }
+import ./lessons
 import ./neighbors { initial, name }
 import ./plumbing { Shower, ShowerCount }
 import ./wording
@@ -45,6 +46,8 @@ pub fn Session.reply(edit self, line: Str) -> Text {
   match command {
     :duet(a, b) => @duet(a, b)
     :notes => @notes()
+    :locate(a, b, c) => lessons.locate(a, b, c, @game.choir.notebook, @plan)
+    :example => lessons.example()
     :change(change) => @change(change)
     :undo => @undo()
     :diagram => @diagram()

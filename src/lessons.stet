@@ -1,0 +1,89 @@
+// Shows how three measurements locate a junction. It knows only the player's notes and diagram.
+import unicode
+import ./deduction { Sighting, sight }
+import ./diagram { Diagram, Link, Place }
+import ./drawing
+import ./neighbors { listed, name }
+import ./notebook { Duet, Notebook }
+import ./plumbing { Shower }
+import ./triangle { beats_to_junction }
+
+// The sum that gives the beats from `a` to the junction, written out.
+fn working(to_b: Int, to_c: Int, between: Int) -> Text {
+  "({to_b} + {to_c} - {between}) / 2 = {beats_to_junction(to_b, to_c, between)}"
+}
+
+fn three_paths(a: Shower, b: Shower, c: Shower, ab: Int, ac: Int, bc: Int) -> Text {
+  var sums = List<List<Text>>(), star = Diagram(plumbing.max_showers)
+  for (shower, one, other, between) in [(a, ab, ac, bc), (b, ab, bc, ac), (c, ac, bc, ab)] {
+    sums.push(["  {name(shower)}", working(one, other, between)])
+    beats = beats_to_junction(one, other, between)
+    star.lay(Link { from: :junction("?"), to: :shower(shower), beats }) catch _ {
+      panic("three different showers fit on one junction")
+    }
+  }
+
+  """
+    {name(a)} to {name(b)} is {ab}, {name(a)} to {name(c)} is {ac}, and {name(b)} to {name(c)} is {bc}.
+    Those paths meet at one junction. Add a shower's two delays and take away the
+    third, and what's left is its way to the junction, counted twice:
+    {unicode.format_table(sums, [])}
+    {drawing.draw(star)}
+    """
+}
+
+// A worked example, which gives away nothing about the player's building.
+pub fn example() -> Text {
+  """
+    Say that three neighbors across the street have sung their duets.
+    {three_paths(23, 24, 25, 8, 9, 7)}
+    Other pipes may branch off along the way. Try it here: locate Ada Bo Cleo
+    """
+}
+
+fn tap_command(sighting: Sighting) -> Text {
+  Sighting { a, b, shower, tap } = sighting
+  "tap {name(shower)} {name(a)} {name(b)} {tap.along} {tap.beats}"
+}
+
+// What the junction means for the player's diagram, if that's plain.
+fn advice(a: Shower, b: Shower, c: Shower, known: Notebook, plan: Diagram) -> Text? {
+  for (from, to, shower) in [(a, b, c), (a, c, b), (b, c, a)] {
+    sighting = try sight(known, from, to, shower)
+    between = try known.delay(from, to)
+    if plan.links.is_empty() {
+      return "To draw it: pipe {name(from)} {name(to)} {between}, and then {tap_command(sighting)}"
+    }
+
+    if plan.has_pipe(shower) or plan.delay(from, to) != between { continue }
+    reason = plan.refusal(sighting.tap) else return "To draw it: {tap_command(sighting)}"
+    if reason is :is_full(junction) {
+      return "That's your junction {junction.label()}, so {name(shower)} is somewhere down its third pipe."
+    }
+  }
+
+  none
+}
+
+pub fn locate(a: Shower, b: Shower, c: Shower, notes: Notebook, plan: Diagram) -> Text {
+  require a != b, a != c, b != c
+
+  known = deduction.settle(notes, plan.showers).known
+  unheard = [(a, b), (a, c), (b, c)].filter(((one, other)) => notes.delay(one, other) is none)
+  (some(ab), some(ac), some(bc)) = (known.delay(a, b), known.delay(a, c), known.delay(b, c)) else {
+    missing = unheard.filter(((one, other)) => known.delay(one, other) is none)
+    return "That takes three delays, and you haven't heard {paths(missing)}."
+  }
+
+  var text = three_paths(a, b, c, ab, ac, bc)
+  if not unheard.is_empty() {
+    text.add("\nYour other duets gave the delay for {paths(unheard)}.")
+  }
+
+  if advice(a, b, c, known, plan) is some(line) { text.add("\n{line}") }
+  text
+}
+
+fn paths(pairs: [(Shower, Shower)]) -> Text {
+  listed(pairs.map(((a, b)) => "{name(a)} to {name(b)}"))
+}

@@ -1,0 +1,47 @@
+import ./diagram { Tap }
+import ./samples { ada, bo, cleo, dev, eve, notes_of, row_house }
+
+fn notes(pairs: [(Shower, Shower)]) -> Notebook { notes_of(row_house(), pairs) }
+
+fn first_three() -> Diagram {
+  var plan = Diagram(5)
+  plan.lay(Link { from: :shower(ada), to: :shower(bo), beats: 5 })
+  plan.tap(Tap { shower: cleo, from: :shower(ada), to: :shower(bo), along: 3, beats: 5 })
+  plan
+}
+
+test "three delays locate a junction" {
+  expect locate(ada, bo, cleo, notes([(ada, bo), (cleo, ada), (bo, cleo)]), Diagram(5)) == """
+    Ada to Bo is 5, Ada to Cleo is 8, and Bo to Cleo is 7.
+    Those paths meet at one junction. Add a shower's two delays and take away the
+    third, and what's left is its way to the junction, counted twice:
+      Ada   (5 + 8 - 7) / 2 = 3
+      Bo    (5 + 7 - 8) / 2 = 2
+      Cleo  (8 + 7 - 5) / 2 = 5
+
+      Ada ─3─ ? ─2─ Bo
+              └──5─ Cleo
+    To draw it: pipe Ada Bo 5, and then tap Cleo Ada Bo 3 5
+    """
+}
+
+test "a delay that wasn't heard isn't given away" {
+  expect locate(ada, bo, cleo, notes([(ada, bo)]), Diagram(5))
+    == "That takes three delays, and you haven't heard Ada to Cleo and Bo to Cleo."
+}
+
+test "the advice says whether the junction is a new one" {
+  heard = notes([(ada, bo), (ada, cleo), (bo, cleo), (ada, dev), (bo, dev), (cleo, dev)])
+  expect locate(ada, bo, dev, heard, first_three())
+    .ends_with("That's your junction j1, so Dev is somewhere down its third pipe.")
+  expect locate(dev, ada, cleo, heard, first_three()).ends_with("To draw it: tap Dev Ada Cleo 7 7")
+}
+
+test "a delay that follows from the others will do" {
+  heard = notes([(ada, eve), (ada, bo), (bo, eve), (ada, dev), (dev, eve)])
+  text = locate(bo, dev, eve, heard, first_three())
+  expect text.starts_with("Bo to Dev is 13,")
+  expect text.ends_with("Your other duets gave the delay for Bo to Dev.")
+}
+
+expect example().contains("Xia ─5─ ? ─3─ Yara")
