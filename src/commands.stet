@@ -8,6 +8,7 @@ pub type Command =
   | notes
   | locate(Shower, Shower, Shower)
   | example
+  | hint
   | change(Edit)
   | undo
   | diagram
@@ -25,6 +26,7 @@ pub const help = """
   Think
     locate A B C   Work out where the paths between three showers meet.
                    "locate" by itself shows an example.
+    hint           Ask Ada what she'd do next. She knows only what you've heard.
   Draw
     pipe A x 3     Lay a pipe of 3 beats from A to a junction that you call x.
                    Either end can be a shower or a junction.
@@ -93,6 +95,7 @@ pub fn parse(line: Str, showers: ShowerCount) -> Command {
     ["duet", ..] => fail usage("duet Ada Bo")
     [a, b] if neighbors.find(a, showers) is not none => parse_duet(a, b, showers)
     ["notes"] => :notes
+    ["hint"] => :hint
     ["locate"] => :example
     ["locate", a, b, c] => parse_locate(a, b, c, showers)
     ["locate", ..] => fail usage("locate Ada Bo Cleo")

@@ -27,6 +27,8 @@ pub fn listed(words: [Text]) -> Text {
   "{words[..words.size - 1].join(", ")} and {words[words.size - 1]}"
 }
 
+pub fn names_of(showers: [Shower]) -> Text { listed(showers.map(shower => name(shower))) }
+
 pub fn everyone(showers: ShowerCount) -> Text { listed(names[..showers]) }
 
 test "each neighbor is found by name and by initial, but only in a building that has them" {

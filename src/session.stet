@@ -3,9 +3,11 @@ import unicode
 import ./answer
 import ./buildings { BuildingNumber }
 import ./commands { Command }
+import ./deduction { Sighting }
 import ./diagram { Clash, Diagram, Edit }
 import ./drawing
 import ./game { Game }
+import ./hints
 import ./lessons
 import ./neighbors { initial, name }
 import ./plumbing { Shower, ShowerCount }
@@ -48,6 +50,7 @@ pub fn Session.reply(edit self, line: Str) -> Text {
     :notes => @notes()
     :locate(a, b, c) => lessons.locate(a, b, c, @game.choir.notebook, @plan)
     :example => lessons.example()
+    :hint => @hint()
     :change(change) => @change(change)
     :undo => @undo()
     :diagram => @diagram()
@@ -99,6 +102,24 @@ fn Session.notes(self) -> Text {
   "{unicode.format_table(rows, alignments)}{@duets_left()}"
 }
 
+fn Session.hint(self) -> Text {
+  match hints.next_move(@game.choir.notebook, @plan) {
+    :mend(Clash { heard, drawn }) => """
+      Your notes make it {heard.beats} from {name(heard.a)} to {name(heard.b)}, and your diagram makes it {drawn}.
+      To take a shower out and place it again: cut {name(heard.b)}
+      """
+    :start_with(duet) =>
+      "Start with one whole path: pipe {name(duet.a)} {name(duet.b)} {duet.beats}"
+    :locate(Sighting { a, b, shower, .. }) =>
+      "You've heard enough to place {name(shower)}: locate {name(a)} {name(b)} {name(shower)}"
+    :sing(_, _) if @game.choir.duets_left() == 0 =>
+      "Ada would want another duet, but there's none left. Draw your best guess."
+    :sing(a, b) => "Ada would listen to this next: duet {name(a)} {name(b)}"
+    :join_up(showers) => "You've heard all you need. Now join up {neighbors.names_of(showers)}."
+    :check => "Your notes leave no other way for the pipes to go: check"
+  }
+}
+
 fn Session.change(edit self, change: Edit) -> Text {
   before = @plan
   @plan.apply(change) catch refusal { return wording.refusal(refusal) }
@@ -120,7 +141,7 @@ fn Session.diagram(self) -> Text {
 
 fn Session.check(edit self) -> Text {
   drawn = answer.plumbing_of(@plan) catch unfinished {
-    missing = neighbors.listed(unfinished.left_out.map(shower => name(shower)))
+    missing = neighbors.names_of(unfinished.left_out)
     return "Not yet: your diagram has no path from Ada to {missing}."
   }
 

@@ -89,3 +89,16 @@ test "with no duets left, a wrong diagram loses and the plumbing is shown" {
 
   expect game.is_over
 }
+
+test "a hint doesn't depend on pipes that haven't been heard" {
+  var one = Session(each(1..20), 5), other = Session(20, 5)
+  expect one.reply("hint") == other.reply("hint")
+  expect one.say(["pipe a b 7", "hint"]) == other.say(["pipe a b 7", "hint"])
+}
+
+test "a hint doesn't ask for a duet when there's none left" {
+  var game = five_showers()
+  expect game.say(["a b", "a c", "a d", "a e", "b c", "b d", "c d", "c e", "d e", "hint"])
+    == "Start with one whole path: pipe Ada Bo 19"
+  expect game.say(all_but_eve + ["hint"]).ends_with("there's none left. Draw your best guess.")
+}

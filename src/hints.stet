@@ -1,0 +1,78 @@
+// Suggests the player's next move, from their notes and diagram alone.
+import ./answer
+import ./deduction { Settled, Sighting }
+import ./diagram { Clash, Diagram }
+import ./notebook { Duet, Notebook }
+import ./plumbing { Shower, ShowerCount }
+import ./triangle { beats_to_junction }
+
+pub type Hint =
+  | mend(Clash)
+  | start_with(Duet)
+  | locate(Sighting)
+  | sing(Shower, Shower)
+  | join_up(List<Shower>)
+  | check
+
+// How far from `anchor` its paths to `a` and `b` part.
+fn fork(known: Notebook, anchor: Shower, a: Shower, b: Shower) -> Int {
+  (some(to_a), some(to_b)) =
+    (known.delay(anchor, a), known.delay(anchor, b)) else panic("the anchor's delays are known")
+  between = if a == b { 0 } else { known.delay(a, b) else panic("the pair's delay is known") }
+  beats_to_junction(to_a, to_b, between)
+}
+
+fn partners_within(piece: Settled, shower: Shower) -> List<Shower> {
+  piece.known.partners(shower).filter(partner => piece.showers.has(partner))
+}
+
+// Picks who should sing with a shower that isn't in the settled piece yet.
+fn next_partner(piece: Settled, newcomer: Shower) -> Shower {
+  known = piece.known
+  partners = partners_within(piece, newcomer)
+  anchor = partners.first() else return piece.showers[0]
+
+  // Each duet so far led to a known junction. These showers are down the same pipe as the newcomer.
+  candidates = piece.showers.filter(shower => {
+    shower != anchor
+      and partners[1..].all(
+        other => fork(known, anchor, other, shower) == fork(known, anchor, other, newcomer)
+      )
+  })
+
+  // The best partner leaves the fewest of them to try, if its duet leads to a known junction too.
+  candidates.min_by(partner => {
+    forks = candidates.map(shower => fork(known, anchor, partner, shower))
+    forks.map(depth => forks.count(other => other == depth)).max() else panic("the partner is one")
+  }) else panic("a junction's third pipe leads to a shower")
+}
+
+// Returns none if the whole building is settled.
+fn next_duet(piece: Settled, showers: ShowerCount) -> (Shower, Shower)? {
+  if piece.showers.is_empty() { return (0, 1) }
+
+  // Go on with whoever has sung the most with the piece.
+  outside = List
+    .filled_by(showers, shower => Shower(shower))
+    .filter(shower => not piece.showers.has(shower))
+  newcomer = try outside.min_by(shower => -partners_within(piece, shower).size)
+  (next_partner(piece, newcomer), newcomer)
+}
+
+pub fn next_move(notes: Notebook, plan: Diagram) -> Hint {
+  piece = deduction.settle(notes, plan.showers)
+  if plan.first_clash(piece.known) is some(clash) { return :mend(clash) }
+  if plan.links.is_empty() and piece.showers is [a, b, _, ..] {
+    return :start_with(Duet {
+      a,
+      b,
+      beats: notes.delay(a, b) else panic("a piece starts from a duet"),
+    })
+  }
+
+  if deduction.next_sighting(plan, piece.known) is some(sighting) { return :locate(sighting) }
+  if next_duet(piece, plan.showers) is some((a, b)) { return :sing(a, b) }
+
+  missing = answer.left_out(plan)
+  if missing.is_empty() { :check } else { :join_up(missing) }
+}
