@@ -13,6 +13,7 @@ pub type Command =
   | undo
   | diagram
   | check
+  | solve
   | help
   | quit
 
@@ -38,6 +39,7 @@ pub const help = """
   Finish
     check          Put your diagram to the test. If it fits all that you've heard
                    and is still wrong, that costs a duet, or else the game.
+    solve          Give up, and watch Ada's own method find the pipes.
     quit           Leave.
   An initial will do for a name. Drawing, repeats and slips are free.
   """
@@ -119,6 +121,7 @@ pub fn parse(line: Str, showers: ShowerCount) -> Command {
     ["undo"] => :undo
     ["diagram"] => :diagram
     ["check"] => :check
+    ["solve"] => :solve
     ["help"] | ["?"] => :help
     ["quit"] => :quit
     else => fail Mistake { message: "That isn't a command. Type \"help\" for the list." }

@@ -48,14 +48,21 @@ pub fn Game.judge(edit self, answer: Plumbing) -> Verdict {
   :disproved(Duet { a, b, beats })
 }
 
-// How many duets the program's own method takes in this building, starting from nothing.
-pub fn Game.par(self) -> Int {
-  claim result <= @choir.allowance
+// What the program's own method found, and the duets that it asked for, in order.
+pub data Rehearsal { found: Plumbing, notes: Notebook }
 
-  var rehearsal = Choir(@hidden, @choir.allowance)
-  _ = method.solve(edit rehearsal) catch _ { panic("the allowance is enough for the method") }
-  rehearsal.notebook.duets.size
+// Runs the method from the start, with a choir and an allowance of its own. This gives the answer
+// away, so it's only for when the game is over.
+pub fn Game.rehearse(self) -> Rehearsal {
+  claim is_same_layout(result.found.trunk, @hidden.trunk)
+  claim result.notes.duets.size <= @choir.allowance
+
+  var singers = Choir(@hidden, @choir.allowance)
+  found = method.solve(edit singers) catch _ {
+    prove false  // So this never happens.
+    panic("the allowance is enough for the method")
+  }
+
+  proof layout.delays_fix_the_layout(found, @hidden)
+  Rehearsal { found, notes: singers.notebook }
 }
-
-// Only for when the game is over.
-pub fn Game.reveal(self) -> Plumbing { @hidden }

@@ -25,4 +25,8 @@ test "with no duets left, the right answer still wins, and a wrong one loses" {
   expect game.judge(row_house()) == :right
 }
 
-expect Game(row_house()).par() == 9
+test "the method needs the whole allowance in the row house, and spends none of the player's" {
+  game = Game(row_house())
+  expect game.rehearse().notes.duets.size == 9
+  expect game.choir.duets_left() == 9
+}

@@ -5,7 +5,7 @@ import ./diagram { Diagram, Link, Place }
 import ./drawing
 import ./neighbors { listed, name }
 import ./notebook { Duet, Notebook }
-import ./plumbing { Shower }
+import ./plumbing { Shower, first_shower }
 import ./triangle { beats_to_junction }
 
 // The sum that gives the beats from `a` to the junction, written out.
@@ -86,4 +86,35 @@ pub fn locate(a: Shower, b: Shower, c: Shower, notes: Notebook, plan: Diagram) -
 
 fn paths(pairs: [(Shower, Shower)]) -> Text {
   listed(pairs.map(((a, b)) => "{name(a)} to {name(b)}"))
+}
+
+// Tells how the program's own method went. It has each newcomer sing with the first shower, and
+// then with one partner after another, until one of them leads to a new junction.
+pub fn walk_through(notes: Notebook) -> Text {
+  var lines = List<Text>()
+  for index, duet in notes.duets {
+    Duet { a: partner, b: newcomer, beats } = duet
+    if partner == first_shower {
+      lines.push("{name(newcomer)} is {beats} from Ada.")
+      continue
+    }
+
+    (some(to_partner), some(to_newcomer)) = (
+      notes.delay(first_shower, partner),
+      notes.delay(first_shower, newcomer),
+    ) else panic("both have sung with the first shower")
+    is_placed = notes.duets.get(index + 1)?.b != newcomer
+    branch = to_newcomer - beats_to_junction(to_partner, to_newcomer, beats)
+    finding = if is_placed {
+      "a new junction, {branch} from {name(newcomer)}"
+    } else {
+      "a known junction"
+    }
+
+    lines.push(
+      "  {beats} from {name(partner)}. {working(to_partner, to_newcomer, beats)}: {finding}."
+    )
+  }
+
+  lines.join("\n")
 }

@@ -1,4 +1,5 @@
 import ./diagram { Tap }
+import ./game { Game }
 import ./samples { ada, bo, cleo, dev, eve, notes_of, row_house }
 
 fn notes(pairs: [(Shower, Shower)]) -> Notebook { notes_of(row_house(), pairs) }
@@ -45,3 +46,17 @@ test "a delay that follows from the others will do" {
 }
 
 expect example().contains("Xia ─5─ ? ─3─ Yara")
+
+test "the walk-through has a line for each of the method's duets" {
+  expect walk_through(Game(row_house()).rehearse().notes) == """
+    Bo is 5 from Ada.
+    Cleo is 8 from Ada.
+      7 from Bo. (5 + 8 - 7) / 2 = 3: a new junction, 5 from Cleo.
+    Dev is 14 from Ada.
+      13 from Bo. (5 + 14 - 13) / 2 = 3: a known junction.
+      8 from Cleo. (8 + 14 - 8) / 2 = 7: a new junction, 7 from Dev.
+    Eve is 18 from Ada.
+      12 from Cleo. (8 + 18 - 12) / 2 = 7: a known junction.
+      8 from Dev. (14 + 18 - 8) / 2 = 12: a new junction, 6 from Eve.
+    """
+}

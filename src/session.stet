@@ -6,11 +6,11 @@ import ./commands { Command }
 import ./deduction { Sighting }
 import ./diagram { Clash, Diagram, Edit }
 import ./drawing
-import ./game { Game }
+import ./game { Game, Rehearsal }
 import ./hints
 import ./lessons
 import ./neighbors { initial, name }
-import ./plumbing { Shower, ShowerCount }
+import ./plumbing { Plumbing, Shower, ShowerCount }
 import ./wording
 
 pub type Session {
@@ -55,6 +55,7 @@ pub fn Session.reply(edit self, line: Str) -> Text {
     :undo => @undo()
     :diagram => @diagram()
     :check => @check()
+    :solve => @solve()
     :help => commands.help
     :quit => {
       @is_over = true
@@ -134,9 +135,9 @@ fn Session.undo(edit self) -> Text {
 
 fn Session.diagram(self) -> Text {
   if @plan.links.is_empty() { return "Your diagram is empty." }
-  picture = drawing.draw(@plan)
-  clash = @plan.first_clash(@game.choir.notebook) else return picture
-  "{picture}\n{wording.clash(clash)}"
+  drawn = drawing.draw(@plan)
+  clash = @plan.first_clash(@game.choir.notebook) else return drawn
+  "{drawn}\n{wording.clash(clash)}"
 }
 
 fn Session.check(edit self) -> Text {
@@ -157,16 +158,32 @@ fn Session.check(edit self) -> Text {
       """
     :lost => {
       @is_over = true
-      "A sour note, and the water has run cold. This is how the pipes go:\n{@hidden_picture()}"
+      truth = picture(@game.rehearse().found)
+      "A sour note, and the water has run cold. This is how the pipes go:\n{truth}"
     }
   }
 }
 
-fn Session.hidden_picture(self) -> Text { drawing.draw(answer.diagram_of(@game.reveal())) }
+fn picture(building: Plumbing) -> Text { drawing.draw(answer.diagram_of(building)) }
+
+fn Session.solve(edit self) -> Text {
+  @is_over = true
+  Rehearsal { found, notes } = @game.rehearse()
+  """
+    Ada starts afresh, and places her neighbors one at a time. Each sum tells her
+    how far along her path to a partner the newcomer branches off. If she knows
+    that junction already, she tries a partner down its third pipe.
+
+    {lessons.walk_through(notes)}
+
+    {picture(found)}
+    That took {notes.duets.size} of {@game.choir.allowance} duets.
+    """
+}
 
 fn Session.score(self) -> Text {
   used = @game.choir.notebook.duets.size
-  par = @game.par()
+  par = @game.rehearse().notes.duets.size
   spent = "You used {used} of {@game.choir.allowance} duets"
   if used < par {
     return "{spent}, and beat Ada's own method, which takes {par}. Bravo!"

@@ -102,3 +102,16 @@ test "a hint doesn't ask for a duet when there's none left" {
     == "Start with one whole path: pipe Ada Bo 19"
   expect game.say(all_but_eve + ["hint"]).ends_with("there's none left. Draw your best guess.")
 }
+
+test "giving up shows the plumbing and ends the game, however many duets were spent" {
+  var game = five_showers()
+  expect game.say(["c d", "c e", "d e", "solve"]).ends_with("""
+      Ada ─4─ j1 ─3─ j2 ─7─ j3 ─5─ Bo
+              │      │      └───3─ Eve
+              │      └───1─ Dev
+              └───1─ Cleo
+    That took 7 of 9 duets.
+    """)
+
+  expect game.is_over
+}
