@@ -115,3 +115,50 @@ test "giving up shows the plumbing and ends the game, however many duets were sp
 
   expect game.is_over
 }
+
+// Three of these name showers in the smallest building, and the others name junctions.
+type Spot = ada | bo | cleo | dev | eve | x | y
+type Length = Int where 0 <= it <= 12
+type FewShowers = Int where 3 <= it <= 5
+
+type Line =
+  | duet(Spot, Spot)
+  | locate(Spot, Spot, Spot)
+  | pipe(Spot, Spot, Length)
+  | tap(Spot, Spot, Spot, Length, Length)
+  | cut(Spot, Spot)
+  | unhook(Spot)
+  | undo
+  | check
+  | other(Text)
+
+fn Line.typed(self) -> Text {
+  match self {
+    :duet(a, b) => "{a} {b}"
+    :locate(a, b, c) => "locate {a} {b} {c}"
+    :pipe(a, b, beats) => "pipe {a} {b} {beats}"
+    :tap(shower, a, b, along, beats) => "tap {shower} {a} {b} {along} {beats}"
+    :cut(a, b) => "cut {a} {b}"
+    :unhook(shower) => "cut {shower}"
+    :undo => "undo"
+    :check => "check"
+    :other(text) => text
+  }
+}
+
+test "any line gets a reply, and only a duet or a check can cost anything" (
+  number: BuildingNumber,
+  showers: FewShowers,
+  lines: List<Line>,
+) {
+  var game = Session(number, showers)
+  for line in lines {
+    before = game.game.choir.duets_left()
+    expect not game.reply(line.typed()).is_empty()
+    expect not game.say(["notes", "diagram", "hint"]).is_empty()
+    may_cost = (commands.parse(line.typed(), showers) is :duet(_, _) | :check) catch _ { false }
+    expect before - game.game.choir.duets_left() <= if may_cost { 1 } else { 0 }
+  }
+}
+
+expect Line.tap(:cleo, :ada, :x, 4, 1).typed() == "tap cleo ada x 4 1"
