@@ -4,3 +4,8 @@ stet 55 sha384:26ddffcae810c9e652173bd82c143449b901fbec22662ef3d37be99e9c436ea6b
 limits src/main.stet
   may run nothing
   only src/main may use ports
+
+  // The method and the hints can't make the hidden plumbing for themselves, or get more duets.
+  only src/session may use src/buildings.plumbing_of
+  only src/session may use src/game.Game.new
+  only src/game may use src/choir.Choir.new

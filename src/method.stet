@@ -56,6 +56,7 @@ fn crowded_first(left: Pipe, right: Pipe) -> (read Pipe, read Pipe) {
 fn best_partner(pipe: Pipe) -> (Shower, Int) {
   proved require is_tree(pipe)
   claim result.0 == crowded_tip(pipe) and result.1 == fork_depth(pipe, result.0, result.0)
+  decreases tips(pipe)
 
   match pipe.end {
     :shower(partner) => (partner, pipe.beats)
@@ -74,6 +75,7 @@ fn place(pipe: Pipe, newcomer: Shower, depth: Int, edit choir: Choir) -> Pipe {
   claim choir.truth() == old choir.truth()
   claim choir.duets_left() >= old choir.duets_left() - most_partners(tips(pipe))
   claim if fails { old choir.duets_left() < most_partners(tips(pipe)) }
+  decreases (tips(pipe), 1)
 
   (partner, partner_depth) = best_partner(pipe)
   proof plumbing.path_passes_fork(truth, partner, newcomer)
@@ -91,6 +93,7 @@ fn branch_off(pipe: Pipe, newcomer: Shower, depth: Int, fork: Int, edit choir: C
   claim choir.truth() == old choir.truth()
   claim choir.duets_left() >= old choir.duets_left() - (most_partners(tips(pipe)) - 1)
   claim if fails { old choir.duets_left() < most_partners(tips(pipe)) - 1 }
+  decreases (tips(pipe), 0)
 
   proof forks_above_both(truth, crowded_tip(pipe), newcomer)
   if fork < pipe.beats {
@@ -121,6 +124,7 @@ fn branch_off(pipe: Pipe, newcomer: Shower, depth: Int, fork: Int, edit choir: C
 
 // Works out the plumbing. If the duets run out, it fails with the one that it wanted next.
 pub fn solve(edit choir: Choir) -> Plumbing {
+  claim terminates
   claim if old choir.duets_left() >= allowance(choir.showers()) { succeeds }
   claim if succeeds {
     result.showers == choir.showers() and every a: Shower, b: Shower {
