@@ -32,7 +32,8 @@ pub const help = """
     pipe A x 3     Lay a pipe of 3 beats from A to a junction that you call x.
                    Either end can be a shower or a junction.
     tap C A B 5 2  Make a junction on the path from A to B, 5 beats from A,
-                   and lay a pipe of 2 beats from there to C.
+                   and lay a pipe of 2 beats from there to C. Pipes can be long
+                   for now, since later taps will split them.
     cut A x        Take out a pipe. "cut C" takes out C, and mends the gap.
     undo           Take back your last change.
     diagram        Show what you've drawn.

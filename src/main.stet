@@ -7,7 +7,7 @@ import ./session { Session }
 
 // Work out a building's hidden plumbing from how long a sung note takes between its showers.
 data Options {
-  showers: ShowerCount = 6,   // how many showers the building has
+  showers: ShowerCount = 7,   // how many showers the building has
   building: BuildingNumber?,  // play this building, and not a random one
 }
 

@@ -39,7 +39,8 @@ pub fn Session.welcome(self) -> Text {
     A pipe is 1 to {buildings.longest_pipe} beats long. When two neighbors sing a duet, you learn how
     many beats the note takes along the pipes between them.
 
-    The hot water will last for {@game.choir.allowance} duets. Try "duet Ada Bo", or "help".
+    The hot water will last for {@game.choir.allowance} duets. Draw every pipe, and then "check".
+    Try "duet Ada Bo" to begin, "locate" to learn the trick, or "help".
     """
 }
 
@@ -107,7 +108,7 @@ fn Session.hint(self) -> Text {
   match hints.next_move(@game.choir.notebook, @plan) {
     :mend(Clash { heard, drawn }) => """
       Your notes make it {heard.beats} from {name(heard.a)} to {name(heard.b)}, and your diagram makes it {drawn}.
-      To take a shower out and place it again: cut {name(heard.b)}
+      One of them is misplaced. Take it out with "cut", and place it again.
       """
     :start_with(duet) =>
       "Start with one whole path: pipe {name(duet.a)} {name(duet.b)} {duet.beats}"

@@ -96,6 +96,15 @@ test "a hint doesn't depend on pipes that haven't been heard" {
   expect one.say(["pipe a b 7", "hint"]) == other.say(["pipe a b 7", "hint"])
 }
 
+test "a hint says what's wrong with the diagram, or what it still lacks" {
+  var game = five_showers()
+  expect game.say(["a b", "pipe a b 7", "hint"])
+    .starts_with("Your notes make it 19 from Ada to Bo, and your diagram makes it 7.")
+
+  _ = game.say(["undo", "a c", "b c", "a d", "b d", "a e", "b e"] + all_but_eve)
+  expect game.say(["pipe e z 3", "hint"]) == "You've heard all you need. Now join up Eve."
+}
+
 test "a hint doesn't ask for a duet when there's none left" {
   var game = five_showers()
   expect game.say(["a b", "a c", "a d", "a e", "b c", "b d", "c d", "c e", "d e", "hint"])

@@ -9,7 +9,7 @@ pub fn refusal(reason: Refusal) -> Text {
       "{name(shower)} has a pipe already. To take it out: cut {name(shower)}"
     :is_full(:junction(junction)) =>
       "Junction {junction} has three pipes already. A branch has to leave one of those."
-    :too_many_junctions(most) => "This building has only {most.with_noun("junction", "junctions")}, and that would be one more."
+    :too_many_junctions(most) => "This building has only {most.with_noun("junction", "junctions")}, of three pipes each. That would be one more."
     :no_such_pipe(a, b) => "There's no pipe from {a.label()} to {b.label()}."
     :has_no_pipe(shower) => "{name(shower)} has no pipe."
     :not_joined(a, b) => "Your diagram has no path from {a.label()} to {b.label()} yet."
