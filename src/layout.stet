@@ -28,7 +28,7 @@ pub proof fn delays_fix_the_layout(one: Plumbing, other: Plumbing) {
       fork_depth(one.trunk, a, b) == fork_depth(other.trunk, a, b)
     } by {
       delays_fix_forks(one.trunk, a, b)
-      delays_fix_forks(other.trunk, a, b)
+      delays_fix_forks(other.trunk, a, b)  // The same delays give the same forks.
     }
 
     forks_fix_layout(one.trunk, other.trunk)
@@ -45,10 +45,6 @@ pub fn first_difference(one: Plumbing, other: Plumbing) -> (Shower, Shower)? {
 
   proof delays_fix_the_layout(one, other)
   for b in 0..one.showers {
-    invariant every x: Shower, y: Shower {
-      if x < y < b { path_beats(one.trunk, x, y) == path_beats(other.trunk, x, y) }
-    }
-
     for a in 0..b {
       invariant every x: Shower {
         if x < a { path_beats(one.trunk, x, b) == path_beats(other.trunk, x, b) }

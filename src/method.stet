@@ -31,11 +31,7 @@ pub fn allowance(showers: ShowerCount) -> Size {
   claim result == most_duets(showers)
 
   var duets = 1
-  for newcomer in 2..showers {
-    invariant duets == most_duets(newcomer)
-
-    duets += 1 + most_partners(newcomer - 1)
-  }
+  for newcomer in 2..showers { duets += 1 + most_partners(newcomer - 1) }
 
   duets
 }
@@ -108,7 +104,6 @@ fn branch_off(pipe: Pipe, newcomer: Shower, depth: Int, fork: Int, edit choir: C
   :junction(left, right) = pipe.end else panic("no pipe branches off at a shower, or beyond one")
   (crowded, other) = crowded_first(left, right)
   below = depth - pipe.beats
-  prove parts_into(pipe, crowded, other)
   if fork == pipe.beats {
     proof is_down_third_pipe(pipe, crowded, other, newcomer, depth, truth)
     branch = place(other, newcomer, below, edit choir)
@@ -135,7 +130,6 @@ pub fn solve(edit choir: Choir) -> Plumbing {
   claim choir.truth() == old choir.truth()
 
   spec truth = (old choir).truth().trunk
-  proof from_first_shower(truth, 1)
   var trunk = Pipe { beats: choir.sing(first_shower, 1), end: :shower(1) }
   for newcomer in 2..choir.showers() {
     invariant choir.truth() == old choir.truth()
@@ -150,7 +144,7 @@ pub fn solve(edit choir: Choir) -> Plumbing {
 
   prove every a: Shower, b: Shower { path_beats(trunk, a, b) == path_beats(truth, a, b) } by {
     plumbing.path_passes_fork(trunk, a, b)
-    plumbing.path_passes_fork(truth, a, b)
+    plumbing.path_passes_fork(truth, a, b)  // The same forks give the same delays.
   }
 
   prove joins(trunk, choir.showers())  // So the next line can't panic.

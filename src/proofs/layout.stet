@@ -40,9 +40,7 @@ spec fn has_same_forks(one: Pipe, other: Pipe) -> Bool {
 
 proof fn forks_fix_showers(one: Pipe, other: Pipe) {
   require has_same_forks(one, other)
-  claim every a: Shower { feeds(one, a) == feeds(other, a) } by {
-    prove fork_depth(one, a, a) == fork_depth(other, a, a)
-  }
+  claim every a: Shower { feeds(one, a) == feeds(other, a) }
 }
 
 // The top pipe ends at the highest fork.
@@ -52,11 +50,8 @@ proof fn top_is_no_shorter(one: Pipe, other: Pipe) {
   claim if one.end is :junction(_, _) { other.end is :junction(_, _) }
 
   forks_fix_showers(one, other)
-  match one.end {
-    :shower(here) => { prove fork_depth(other, here, here) == one.beats }
-    :junction(left, right) => {
-      prove fork_depth(other, some_tip(left), some_tip(right)) == one.beats
-    }
+  if one.end is :junction(left, right) {
+    prove fork_depth(other, some_tip(left), some_tip(right)) == one.beats
   }
 }
 
@@ -67,16 +62,8 @@ proof fn branches_match(one: Pipe, other: Pipe, a: Pipe, b: Pipe, c: Pipe, d: Pi
   require feeds(c, some_tip(a))
   claim has_same_forks(a, c) and has_same_forks(b, d)
 
-  forks_fix_showers(one, other)
   prove every x: Shower { feeds(a, x) == feeds(c, x) } by {
     prove fork_depth(one, some_tip(a), x) == fork_depth(other, some_tip(a), x)
-  }
-
-  prove every x: Shower { feeds(b, x) == feeds(d, x) }
-  prove every x: Shower, y: Shower {
-    fork_depth(a, x, y) == fork_depth(c, x, y) and fork_depth(b, x, y) == fork_depth(d, x, y)
-  } by {
-    prove fork_depth(one, x, y) == fork_depth(other, x, y)
   }
 }
 
@@ -84,10 +71,8 @@ proof fn forks_fix_layout(one: Pipe, other: Pipe) {
   require is_tree(one), is_tree(other), has_same_forks(one, other)
   claim is_same_layout(one, other)
 
-  forks_fix_showers(one, other)
   top_is_no_shorter(one, other)
   top_is_no_shorter(other, one)
-  prove feeds(other, some_tip(one))
   if one.end is :junction(a, b) and other.end is :junction(c, d) {
     if feeds(c, some_tip(a)) {
       branches_match(one, other, a, b, c, d)
@@ -109,10 +94,7 @@ proof fn unfed_is_like_first(trunk: Pipe, a: Shower, b: Shower) {
   spec y = if feeds(trunk, b) { b } else { first_shower }
   claim path_beats(trunk, a, b) == if x == y { 0 } else { path_beats(trunk, min(x, y), max(x, y)) }
 
-  delays_fix_forks(trunk, a, b)
   plumbing.path_passes_fork(trunk, a, b)
-  plumbing.path_passes_fork(trunk, x, y)
-  plumbing.path_is_two_way(trunk, x, y)
 }
 
 proof fn pairs_are_enough(one: Plumbing, other: Plumbing) {
@@ -127,6 +109,6 @@ proof fn pairs_are_enough(one: Plumbing, other: Plumbing) {
     path_beats(one.trunk, a, b) == path_beats(other.trunk, a, b)
   } by {
     unfed_is_like_first(one.trunk, a, b)
-    unfed_is_like_first(other.trunk, a, b)
+    unfed_is_like_first(other.trunk, a, b)  // Both come down to the same pair.
   }
 }

@@ -220,6 +220,5 @@ proof fn branch_grows(
     }
   } by {
     one_leaves_first(truth, crowded_tip(one), a, newcomer)
-    forks_either_way(truth, a, newcomer)
   }
 }
