@@ -15,3 +15,18 @@
 4. That method never peeks. It knows only what its duets tell it, and a hint knows only mine.
 5. I never get more duets than the allowance, and never pay for a repeat or a mistyped line.
 6. When three measurements locate a junction, the junction really is there.
+
+## Other rules
+- The allowance depends only on the number of showers. It's a bound on the method's worst case, so
+  it gives nothing away. With three or four showers it covers every pair.
+- Checking is free if the diagram is unfinished, or clashes with a duet that was heard. A right
+  answer wins even with no duets left, and even if it was a guess.
+- Hints are free. After wasted duets, what's left of the allowance may not be enough to follow them.
+- `locate` and hints also use delays that follow from the notes. They reason from triples of
+  showers, so they can miss what only a longer chain of duets implies.
+- A diagram can't have a loop, two pipes at a shower, four at a junction, or more junctions than the
+  building has, which is two fewer than its showers. A refused change leaves it as it was.
+- Laying a pipe that's there already changes its length. A typed length is 1 to 999 beats.
+- Case is ignored. A junction's name is ASCII letters and digits, begins with a letter, and isn't
+  the name or initial of a neighbor in this building.
+- A run is one game. Winning, losing, `solve`, `quit` and the end of the input all exit with 0.
