@@ -11,7 +11,7 @@ pub unique type Choir {
   pub readonly notebook: Notebook = Notebook {},
 }
   claim @notebook.duets.size <= @allowance
-  claim every duet in @notebook.duets { duet.beats == path_beats(@hidden.trunk, duet.a, duet.b) }
+  claim @notebook.is_true_of(@hidden)
 
 // The duet that couldn't be sung.
 pub data NoDuetsLeft { a: Shower, b: Shower }
@@ -23,13 +23,17 @@ pub fn Choir.new(hidden: Plumbing, allowance: Size) -> Choir { Choir { hidden, a
 
 pub fn Choir.showers(self) -> ShowerCount { @hidden.showers }
 
-pub fn Choir.duets_left(self) -> Size { @allowance - @notebook.duets.size }
+pub fn Choir.duets_left(self) -> Size {
+  claim result + @notebook.duets.size == @allowance
+
+  @allowance - @notebook.duets.size
+}
 
 // Returns how many beats a note takes between two showers. A repeat is free.
 pub fn Choir.sing(edit self, a: Shower, b: Shower) -> Int {
   require a != b, a < @showers(), b < @showers()
 
-  spec is_new = not (old @notebook).duets.any(duet => duet.is_between(a, b))
+  spec is_new = not (old @notebook).has_heard(a, b)
   claim fails == (is_new and old @duets_left() == 0)
   claim if succeeds { result == path_beats(@truth().trunk, a, b) }
   claim if succeeds and is_new {

@@ -8,6 +8,7 @@ import ./plumbing { Plumbing, Shower, ShowerCount, path_beats }
 pub unique type Game { hidden: Plumbing, pub readonly choir: Choir }
   claim @choir.truth() == @hidden
   claim @choir.allowance == method.allowance(@hidden.showers)
+  claim every method { @hidden == old @hidden }
 
 pub type Verdict =
   | right
@@ -16,6 +17,8 @@ pub type Verdict =
   | lost               // It's wrong, and there's no duet left to show why.
 
 pub fn Game.new(hidden: Plumbing) -> Game {
+  claim result.choir.truth() == hidden and result.choir.notebook.duets.is_empty()
+
   Game { hidden, choir: Choir(hidden, method.allowance(hidden.showers)) }
 }
 
@@ -23,7 +26,18 @@ pub fn Game.showers(self) -> ShowerCount { @hidden.showers }
 
 pub fn Game.sing(edit self, a: Shower, b: Shower) -> Int {
   require a != b, a < @showers(), b < @showers()
+
+  spec notes = (old self).choir.notebook
   claim if succeeds { result == path_beats(@hidden.trunk, a, b) }
+
+  // A new duet costs one, and is refused only if there's none left. A repeat is free.
+  claim fails == (not notes.has_heard(a, b) and old @choir.duets_left() == 0)
+  claim if succeeds and not notes.has_heard(a, b) {
+    @choir.notebook.duets == notes.duets + [Duet { a, b, beats: result }]
+      and @choir.duets_left() == old @choir.duets_left() - 1
+  } else {
+    @choir.notebook == notes and @choir.duets_left() == old @choir.duets_left()
+  }
 
   @choir.sing(a, b)
 }
@@ -31,10 +45,27 @@ pub fn Game.sing(edit self, a: Shower, b: Shower) -> Int {
 pub fn Game.judge(edit self, answer: Plumbing) -> Verdict {
   require answer.showers == @showers()
 
+  spec notes = (old self).choir.notebook
   claim (result is :right) == is_same_layout(answer.trunk, @hidden.trunk)
+
+  // The duet that's held against an answer has its true delay, and the answer gets that wrong.
+  claim if result is :contradicts(duet) | :disproved(duet) {
+    duet.beats == path_beats(@hidden.trunk, duet.a, duet.b)
+      and duet.beats != path_beats(answer.trunk, duet.a, duet.b)
+  }
+
+  // An answer that goes against the notes is shown one of them, for free. Otherwise a duet that
+  // disproves it is a new one, and is written down.
+  claim (result is :contradicts(_)) == not notes.is_true_of(answer)
+  claim if result is :contradicts(duet) { notes.duets.has(duet) }
+  claim if result is :disproved(duet) {
+    not notes.has_heard(duet.a, duet.b) and @choir.notebook.duets == notes.duets + [duet]
+  } else {
+    @choir.notebook == notes
+  }
+
   claim if result is :lost { @choir.duets_left() == 0 }
   claim @choir.duets_left() == old @choir.duets_left() - if result is :disproved(_) { 1 } else { 0 }
-  claim @hidden == old @hidden
 
   proof layout.delays_fix_the_layout(answer, @hidden)
   for heard in @choir.notebook.duets {

@@ -1,3 +1,4 @@
+import ./choir { NoDuetsLeft }
 import ./samples { ada, bo, cleo, dev, eve, fork, row_house, tip }
 
 // Only Dev and Eve's duet tells this from the row house.
@@ -29,4 +30,18 @@ test "the method needs the whole allowance in the row house, and spends none of 
   game = Game(row_house())
   expect game.rehearse().notes.duets.size == 9
   expect game.choir.duets_left() == 9
+}
+
+test "a new duet costs one, and a repeat is free even when there's none left" {
+  var game = Game(row_house())
+  for a in ada..=cleo {
+    for b in a + 1..=eve {
+      left = game.choir.duets_left()
+      expect game.sing(a, b) == game.sing(b, a)
+      expect game.choir.duets_left() == left - 1
+    }
+  }
+
+  expect game.sing(dev, eve) fails NoDuetsLeft { a: 3, b: 4 }
+  expect game.sing(eve, ada) == 18
 }
