@@ -5,10 +5,14 @@ import ./method
 import ./notebook { Duet, Notebook }
 import ./plumbing { Plumbing, Shower, ShowerCount, path_beats }
 
-pub unique type Game { hidden: Plumbing, pub readonly choir: Choir }
+pub unique type Game {
+  hidden: Plumbing,
+  pub readonly choir: Choir,
+  pub readonly is_over: Bool = false,
+}
   claim @choir.truth() == @hidden
   claim @choir.allowance == method.allowance(@hidden.showers)
-  claim every method { @hidden == old @hidden }
+  claim every method { @hidden == old @hidden and (@is_over or not old @is_over) }
 
 pub type Verdict =
   | right
@@ -18,6 +22,7 @@ pub type Verdict =
 
 pub fn Game.new(hidden: Plumbing) -> Game {
   claim result.choir.truth() == hidden and result.choir.notebook.duets.is_empty()
+  claim not result.is_over
 
   Game { hidden, choir: Choir(hidden, method.allowance(hidden.showers)) }
 }
@@ -39,8 +44,12 @@ pub fn Game.sing(edit self, a: Shower, b: Shower) -> Int {
     @choir.notebook == notes and @choir.duets_left() == old @choir.duets_left()
   }
 
+  claim @is_over == old @is_over
+
   @choir.sing(a, b)
 }
+
+pub fn Game.give_up(edit self) { @is_over = true }
 
 pub fn Game.judge(edit self, answer: Plumbing) -> Verdict {
   require answer.showers == @showers()
@@ -66,16 +75,25 @@ pub fn Game.judge(edit self, answer: Plumbing) -> Verdict {
 
   claim if result is :lost { @choir.duets_left() == 0 }
   claim @choir.duets_left() == old @choir.duets_left() - if result is :disproved(_) { 1 } else { 0 }
+  claim @is_over == (old @is_over or result is :right | :lost)
 
   proof layout.delays_fix_the_layout(answer, @hidden)
   for heard in @choir.notebook.duets {
     if answer.delay(heard.a, heard.b) != heard.beats { return :contradicts(heard) }
   }
 
-  (a, b) = layout.first_difference(answer, @hidden) else return :right
+  (a, b) = layout.first_difference(answer, @hidden) else {
+    @is_over = true
+    return :right
+  }
+
   proof plumbing.path_is_two_way(answer.trunk, a, b)
   proof plumbing.path_is_two_way(@hidden.trunk, a, b)
-  beats = @choir.sing(a, b) catch _ { return :lost }
+  beats = @choir.sing(a, b) catch _ {
+    @is_over = true
+    return :lost
+  }
+
   :disproved(Duet { a, b, beats })
 }
 
@@ -83,8 +101,9 @@ pub fn Game.judge(edit self, answer: Plumbing) -> Verdict {
 pub data Rehearsal { found: Plumbing, notes: Notebook }
 
 // Runs the method from the start, with a choir and an allowance of its own. This gives the answer
-// away, so it's only for when the game is over.
+// away, so each caller has to prove that the game is over.
 pub fn Game.rehearse(self) -> Rehearsal {
+  proved require @is_over
   claim is_same_layout(result.found.trunk, @hidden.trunk)
   claim result.notes.duets.size <= @choir.allowance
 

@@ -27,7 +27,8 @@ test "with no duets left, the right answer still wins, and a wrong one loses" {
 }
 
 test "the method needs the whole allowance in the row house, and spends none of the player's" {
-  game = Game(row_house())
+  var game = Game(row_house())
+  game.give_up()
   expect game.rehearse().notes.duets.size == 9
   expect game.choir.duets_left() == 9
 }

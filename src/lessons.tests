@@ -48,7 +48,9 @@ test "a delay that follows from the others will do" {
 expect example().contains("Xia ─5─ ? ─3─ Yara")
 
 test "the walk-through has a line for each of the method's duets" {
-  expect walk_through(Game(row_house()).rehearse().notes) == """
+  var game = Game(row_house())
+  game.give_up()
+  expect walk_through(game.rehearse().notes) == """
     Bo is 5 from Ada.
     Cleo is 8 from Ada.
       7 from Bo. (5 + 8 - 7) / 2 = 3: a new junction, 5 from Cleo.

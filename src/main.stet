@@ -21,7 +21,7 @@ const random_buildings = 9999
 fn play(edit game: Session) {
   Console.print("{game.welcome()}\n")
   var input = io.stdin()
-  while not game.is_over {
+  while not game.is_over() {
     bytes = input.read_line() else return
     line = bytes.utf8_lossy()
     if not line.is_blank() { Console.print("{game.reply(line)}\n") }

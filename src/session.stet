@@ -18,13 +18,14 @@ pub type Session {
   game: Game,
   plan: Diagram,
   earlier_plans: List<Diagram> = [],
-  pub readonly is_over: Bool = false,
 }
 
 pub fn Session.new(number: BuildingNumber, showers: ShowerCount) -> Session {
   hidden = buildings.plumbing_of(number, showers)
   Session { number, game: Game(hidden), plan: Diagram(showers) }
 }
+
+pub fn Session.is_over(self) -> Bool { @game.is_over }
 
 pub fn Session.welcome(self) -> Text {
   showers = @game.showers()
@@ -45,6 +46,10 @@ pub fn Session.welcome(self) -> Text {
 }
 
 pub fn Session.reply(edit self, line: Str) -> Text {
+  // The building's number would give the plumbing away, and a second game would give free duets.
+  claim never uses buildings.plumbing_of
+  claim never uses Game.new
+
   command = commands.parse(line, @game.showers()) catch mistake { return mistake.message }
   match command {
     :duet(a, b) => @duet(a, b)
@@ -59,7 +64,7 @@ pub fn Session.reply(edit self, line: Str) -> Text {
     :solve => @solve()
     :help => commands.help
     :quit => {
-      @is_over = true
+      @game.give_up()
       "The pipes keep their secret. To try them again: {@options()}"
     }
   }
@@ -148,17 +153,13 @@ fn Session.check(edit self) -> Text {
   }
 
   match @game.judge(drawn) {
-    :right => {
-      @is_over = true
-      "That's it! The whole building comes in on the chord.\n{@score()}"
-    }
+    :right => "That's it! The whole building comes in on the chord.\n{@score()}"
     :contradicts(heard) => wording.clash(Clash { heard, drawn: drawn.delay(heard.a, heard.b) })
     :disproved(heard) => """
       Not quite. {name(heard.a)} and {name(heard.b)} try it out, and that takes a duet. {@duets_left()}
       {wording.clash(Clash { heard, drawn: drawn.delay(heard.a, heard.b) })}
       """
     :lost => {
-      @is_over = true
       truth = picture(@game.rehearse().found)
       "A sour note, and the water has run cold. This is how the pipes go:\n{truth}"
     }
@@ -168,7 +169,7 @@ fn Session.check(edit self) -> Text {
 fn picture(building: Plumbing) -> Text { drawing.draw(answer.diagram_of(building)) }
 
 fn Session.solve(edit self) -> Text {
-  @is_over = true
+  @game.give_up()
   Rehearsal { found, notes } = @game.rehearse()
   """
     Ada starts afresh, and places her neighbors one at a time. Each sum tells her
@@ -183,6 +184,8 @@ fn Session.solve(edit self) -> Text {
 }
 
 fn Session.score(self) -> Text {
+  proved require @is_over()
+
   used = @game.choir.notebook.duets.size
   par = @game.rehearse().notes.duets.size
   spent = "You used {used} of {@game.choir.allowance} duets"

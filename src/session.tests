@@ -57,13 +57,13 @@ const all_but_eve: List<Text> = [
 test "the right diagram wins" {
   var game = five_showers()
   expect game.say(all_but_eve + ["check"]) == "Not yet: your diagram has no path from Ada to Eve."
-  expect not game.is_over
+  expect not game.is_over()
   expect game.say(["b e", "tap e b a 5 3", "check"]) == """
     That's it! The whole building comes in on the chord.
     You used 1 of 9 duets, and beat Ada's own method, which takes 7. Bravo!
     """
 
-  expect game.is_over
+  expect game.is_over()
 }
 
 test "a wrong diagram is disproved by a duet" {
@@ -72,7 +72,7 @@ test "a wrong diagram is disproved by a duet" {
   expect game.say(all_but_eve + ["tap e b a 6 4", "check"])
     == "Not quite. Bo and Eve try it out, and that takes a duet. 8 duets left.\n{clash}"
   expect game.reply("check") == clash
-  expect not game.is_over
+  expect not game.is_over()
 }
 
 test "with no duets left, a wrong diagram loses and the plumbing is shown" {
@@ -87,7 +87,7 @@ test "with no duets left, a wrong diagram loses and the plumbing is shown" {
               └───1─ Cleo
     """
 
-  expect game.is_over
+  expect game.is_over()
 }
 
 test "a hint doesn't depend on pipes that haven't been heard" {
@@ -122,7 +122,14 @@ test "giving up shows the plumbing and ends the game, however many duets were sp
     That took 7 of 9 duets.
     """)
 
-  expect game.is_over
+  expect game.is_over()
+}
+
+test "quitting ends the game without giving it away" {
+  var game = five_showers()
+  expect game.reply("quit")
+    == "The pipes keep their secret. To try them again: --building 1 --showers 5"
+  expect game.is_over()
 }
 
 // Three of these name showers in the smallest building, and the others name junctions.
