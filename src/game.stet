@@ -63,10 +63,14 @@ pub fn Game.judge(edit self, answer: Plumbing) -> Verdict {
       and duet.beats != path_beats(answer.trunk, duet.a, duet.b)
   }
 
-  // An answer that goes against the notes is shown one of them, for free. Otherwise a duet that
-  // disproves it is a new one, and is written down.
+  // An answer that goes against the notes is shown the first such duet, for free. Otherwise a duet
+  // that disproves it is a new one, and is written down.
   claim (result is :contradicts(_)) == not notes.is_true_of(answer)
-  claim if result is :contradicts(duet) { notes.duets.has(duet) }
+  claim if result is :contradicts(duet) {
+    notes.duets.first_where(heard => heard.beats != path_beats(answer.trunk, heard.a, heard.b))
+      == duet
+  }
+
   claim if result is :disproved(duet) {
     not notes.has_heard(duet.a, duet.b) and @choir.notebook.duets == notes.duets + [duet]
   } else {

@@ -1,4 +1,6 @@
 // One game as a conversation: each line from the player gets a reply. It uses no ports.
+part proofs/session
+
 import unicode
 import ./answer
 import ./buildings { BuildingNumber }

@@ -1,3 +1,7 @@
+import ./layout
+import ./plumbing { Pipe }
+import ./samples { fork, tip }
+
 // Building 1 has these pipes when it has five showers:
 //
 //   Ada ─4─ x ─3─ y ─7─ z ─5─ Bo
@@ -94,6 +98,31 @@ test "a hint doesn't depend on pipes that haven't been heard" {
   var one = Session(each(1..20), 5), other = Session(20, 5)
   expect one.reply("hint") == other.reply("hint")
   expect one.say(["pipe a b 7", "hint"]) == other.say(["pipe a b 7", "hint"])
+}
+
+// The same pipes, except that each shower from `sung` on is further away, and in the next one's
+// place.
+fn rearranged(pipe: Pipe, sung: Int, showers: ShowerCount) -> Pipe {
+  match pipe.end {
+    :shower(shower) if shower < sung => pipe
+    :shower(shower) => tip(pipe.beats + 1, if shower + 1 < showers { shower + 1 } else { sung })
+    :junction(left, right) =>
+      fork(pipe.beats, rearranged(left, sung, showers), rearranged(right, sung, showers))
+  }
+}
+
+test "after each duet, hints and locate are the same in buildings that differ only where it's quiet" {
+  number = each(1..=8)
+  hidden = buildings.plumbing_of(number, 7)
+  twin = Plumbing.of(7, rearranged(hidden.trunk, 4, 7)) else panic("it has the same showers")
+  var one = Session(number, 7), other = Session { number: 0, game: Game(twin), plan: Diagram(7) }
+  for line in ["a b", "a c", "b c", "pipe a b {hidden.delay(0, 1)}", "d a", "d b", "d c"] {
+    for typed in [line, "hint", "notes", "locate a b c", "locate a c d", "locate a b e"] {
+      expect one.reply(typed) == other.reply(typed)
+    }
+  }
+
+  expect layout.first_difference(hidden, twin) is not none
 }
 
 test "a hint says what's wrong with the diagram, or what it still lacks" {
