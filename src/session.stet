@@ -12,7 +12,7 @@ import ./game { Game, Rehearsal }
 import ./hints
 import ./lessons
 import ./neighbors { initial, name }
-import ./plumbing { Plumbing, Shower, ShowerCount }
+import ./plumbing { Plumbing, Shower, ShowerCount, path_beats }
 import ./wording
 
 pub type Session {
@@ -51,6 +51,33 @@ pub fn Session.reply(edit self, line: Str) -> Text {
   // The building's number would give the plumbing away, and a second game would give free duets.
   claim never uses buildings.plumbing_of
   claim never uses Game.new
+
+  spec before = (old self).game.choir
+  spec typed = commands.parse(line, before.showers())
+  claim @game.choir.truth() == before.truth()
+
+  // A line that isn't a command changes nothing.
+  claim if typed fails _ { identical(self, old self) }
+
+  // Only a duet or a check can cost anything, and then just one duet.
+  claim if typed returns asked {
+    match asked {
+      :duet(a, b) => if before.notebook.has_heard(a, b) {
+        @game.choir.duets_left() == before.duets_left()
+      } else {
+        @game.choir.duets_left() == max(before.duets_left() - 1, 0)
+      }
+      :check => before.duets_left() - 1 <= @game.choir.duets_left() <= before.duets_left()
+      else => @game.choir.duets_left() == before.duets_left()
+    }
+  }
+
+  // A duet that's a repeat, or can be paid for, is answered with the sum of the pipes on its path.
+  claim if typed returns :duet(a, b)
+      and (before.notebook.has_heard(a, b) or before.duets_left() > 0) {
+    beats = path_beats(before.truth().trunk, a, b)
+    result.starts_with("{name(a)} sings, and {name(b)} joins in {beats} beats later.")
+  }
 
   command = commands.parse(line, @game.showers()) catch mistake { return mistake.message }
   match command {
