@@ -38,3 +38,10 @@ test "the README's game is won, and nothing is read after that" with scenarios {
     expect result.stdout.ends_with("You used 3 of 3 duets, just as many as Ada's own method.\n\n")
   })
 }
+
+test "a long delay is printed in full" with scenarios {
+  with_game(() => {
+    result = run_command("--building 77", input: "Ada Bo\n")
+    expect result.stdout.ends_with("Ada sings, and Bo joins in 20 beats later. 16 duets left.\n\n")
+  })
+}

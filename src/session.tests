@@ -1,4 +1,7 @@
+import random
 import ./layout
+import ./notebook { Duet }
+import ./pipe_list
 import ./plumbing { Pipe }
 import ./samples { fork, tip }
 
@@ -159,6 +162,79 @@ test "quitting ends the game without giving it away" {
   expect game.reply("quit")
     == "The pipes keep their secret. To try them again: --building 1 --showers 5"
   expect game.is_over()
+}
+
+// The delay between two showers, by the plain model.
+fn true_delay(hidden: Plumbing, a: Shower, b: Shower) -> Int {
+  pipe_list.arrivals(pipe_list.links_of(hidden), a).get(b) else panic("every shower is joined")
+}
+
+// Some of the building's showers, in a random order.
+fn some_showers(showers: ShowerCount, count: Size, seed: Int) -> List<Shower> {
+  var rng = random.new(seed)
+  rng.sample(List.filled_by(showers, shower => Shower(shower)), count)
+}
+
+test "a duet, the notes, a clash, a hint and locate all print the true delay" (
+  number: BuildingNumber,
+  showers: ShowerCount,
+  seed: Int,
+) {
+  hidden = buildings.plumbing_of(number, showers)
+  [a, b, c] = some_showers(showers, 3, seed) else panic("there are three")
+  (ab, ac, bc) = (true_delay(hidden, a, b), true_delay(hidden, a, c), true_delay(hidden, b, c))
+  var game = Session(number, showers)
+  for (from, to, beats) in [(a, b, ab), (a, c, ac), (b, c, bc), (b, a, ab)] {
+    expect game.reply("{name(from)} {name(to)}")
+      .starts_with("{name(from)} sings, and {name(to)} joins in {beats} beats later.")
+    row = game.reply("notes").lines()[max(from, to)].words().list()
+    expect row[0] == name(max(from, to)) and row[1 + min(from, to)] == "{beats}"
+  }
+
+  lesson = game.reply("locate {name(a)} {name(b)} {name(c)}")
+  expect lesson.starts_with(
+    "{name(a)} to {name(b)} is {ab}, {name(a)} to {name(c)} is {ac}, and {name(b)} to {name(c)} is {bc}."
+  )
+
+  expect game.reply("hint") == "Start with one whole path: pipe {name(a)} {name(b)} {ab}"
+  expect game.reply("pipe {name(a)} {name(b)} 999")
+    .ends_with("makes it 999 from {name(a)} to {name(b)}, but you heard {ab}.")
+  expect game.reply("hint").starts_with("Your notes make it {ab} from {name(a)} to {name(b)},")
+}
+
+test "a wrong answer is told a true delay, and its own" (
+  number: BuildingNumber,
+  showers: ShowerCount,
+  pick: u8,
+) {
+  hidden = buildings.plumbing_of(number, showers)
+  var game = Session(number, showers)
+  game.plan = answer.diagram_of(hidden)
+  link = game.plan.links[Int(pick) % game.plan.links.size]
+  game.plan.lay(diagram.Link { ..link, beats: link.beats + 100 })
+
+  disproof = game.reply("check")
+  [Duet { a, b, .. }] = game.game.choir.notebook.duets else panic("it took one duet")
+  beats = true_delay(hidden, a, b)
+  clash = "Your diagram makes it {beats + 100} from {name(a)} to {name(b)}, but you heard {beats}."
+  expect disproof.ends_with("\n{clash}")
+  expect game.reply("check") == clash
+}
+
+test "the walk-through prints true delays" (number: BuildingNumber, showers: ShowerCount) {
+  hidden = buildings.plumbing_of(number, showers)
+  var game = Session(number, showers)
+  lines = game.reply("solve").lines()[4..]
+  for index, Duet { a, b, .. } in game.game.rehearse().notes.duets {
+    beats = true_delay(hidden, a, b)
+    start = if a == 0 {
+      "{name(b)} is {beats} from Ada."
+    } else {
+      "  {beats} from {name(a)}. ({true_delay(hidden, 0, a)} + {true_delay(hidden, 0, b)} - {beats})"
+    }
+
+    expect lines[index].starts_with(start)
+  }
 }
 
 // Three of these name showers in the smallest building, and the others name junctions.
