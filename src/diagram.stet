@@ -3,6 +3,9 @@
 import ./neighbors
 import ./notebook { Duet, Notebook }
 import ./plumbing { Beats, Shower, ShowerCount }
+import ./routes {
+  are_joined, beats_between, first_step, has_no_loop, is_laid, is_route, leads_to, links_at,
+}
 
 pub type Place = shower(Shower) | junction(Text)
 
@@ -28,6 +31,7 @@ fn Link.joins(self, a: Place, b: Place) -> Bool {
 }
 
 pub type Diagram { pub readonly showers: ShowerCount, pub readonly links: List<Link> = [] }
+  claim has_no_loop(@links)
 
 // Why an edit wasn't made.
 pub type Refusal =
@@ -43,8 +47,12 @@ pub fn Diagram.new(showers: ShowerCount) -> Diagram { Diagram { showers } }
 
 // The pipes at a place, each turned to lead away from it.
 pub fn Diagram.links_from(self, place: Place) -> List<Link> {
+  claim result == links_at(@links, place)
+
   var found = List<Link>()
-  for link in @links {
+  for done, link in @links {
+    invariant found == links_at(@links[..done], place)
+
     if link.from == place { found.push(link) }
     if link.to == place {
       found.push(Link { from: place, to: link.from, beats: link.beats })
@@ -79,9 +87,18 @@ pub fn Diagram.places(self) -> List<Place> {
 }
 
 fn Diagram.route_by(self, choices: [Link], to: Place) -> List<Link>? {
+  proved require every link in choices { is_laid(@links, link) }
+  claim match result {
+    some(route) =>
+      route.first() is some(step) and choices.has(step) and is_route(@links, route, step.from, to)
+    none => every link in choices { not leads_to(@links, link, to) }
+  }
+
   for link in choices {
     if link.to == to { return [link] }
     if @route_by(@links_after(link), to) is some(rest) { return [link] + rest }
+    proof routes.goes_on(@links, link, to)
+    proof routes.first_step_is_listed(@links, link.to, to)
   }
 
   none
@@ -89,12 +106,23 @@ fn Diagram.route_by(self, choices: [Link], to: Place) -> List<Link>? {
 
 // The pipes from one place to another, in order, or none if they aren't joined.
 pub fn Diagram.route(self, from: Place, to: Place) -> List<Link>? {
+  claim (result is not none) == are_joined(@links, from, to)
+  claim if result is some(route) { is_route(@links, route, from, to) }
+
   if from == to { return [] }
-  @route_by(@links_from(from), to)
+  proof routes.first_step_is_listed(@links, from, to)
+  found = @route_by(@links_from(from), to)
+  proof if found is some(route) { routes.has_one_route(@links, route, from, to) }
+  found
 }
 
 pub fn Diagram.delay(self, a: Shower, b: Shower) -> Int? {
-  @route(:shower(a), :shower(b)).map(route => route.sum(link => link.beats))
+  claim (result is not none) == are_joined(@links, :shower(a), :shower(b))
+  claim if result is some(beats) { beats == beats_between(@links, :shower(a), :shower(b)) }
+
+  route = try @route(:shower(a), :shower(b))
+  proof routes.has_one_route(@links, route, :shower(a), :shower(b))
+  route.sum(link => link.beats)
 }
 
 // Adds a pipe, or changes its length if it's there already.
@@ -103,6 +131,7 @@ pub fn Diagram.lay(edit self, link: Link) {
 
   if @links.find_where(laid => laid.joins(link.from, link.to)) is some(at) {
     @links[at].beats = link.beats
+    proof routes.lengths_make_no_loop(old @links, @links)
     return
   }
 
@@ -121,6 +150,7 @@ pub fn Diagram.cut(edit self, a: Place, b: Place) {
   claim if fails { self == old self }
 
   at = @links.find_where(link => link.joins(a, b)) else fail Refusal.no_such_pipe(a, b)
+  proof routes.cut_makes_no_loop(@links, at)
   _ = @links.remove(at)
 }
 
@@ -183,7 +213,8 @@ pub fn Diagram.unhook(edit self, shower: Shower) {
   [own] = @links_from(:shower(shower)) else fail Refusal.has_no_pipe(shower)
   @cut(own.from, own.to)
   if @links_from(own.to) is [one, other] {
-    @links.retain(link => link.from != own.to and link.to != own.to)
+    @cut(one.from, one.to)
+    @cut(other.from, other.to)
     @lay(Link { from: one.to, to: other.to, beats: one.beats + other.beats })
   }
 }

@@ -1,0 +1,98 @@
+// What a list of pipes means: which places it joins, and by what route. Only claims use this.
+//
+// Each definition takes the pipes as they were laid, and asks what the last one added.
+part proofs/routes
+
+import ./diagram { Link, Place }
+
+pub spec fn turned(link: Link) -> Link { Link { from: link.to, to: link.from, beats: link.beats } }
+
+// Whether this pipe was laid, in either direction.
+pub spec fn is_laid(links: [Link], link: Link) -> Bool {
+  links.has(link) or links.has(turned(link))
+}
+
+// Names the piece that a place is in. A pipe makes one piece of the two at its ends.
+pub spec fn piece_of(links: [Link], place: Place) -> Place {
+  last = links.last() else return place
+  earlier = links[..links.size - 1]
+  piece = piece_of(earlier, place)
+  if piece == piece_of(earlier, last.to) { piece_of(earlier, last.from) } else { piece }
+}
+
+pub spec fn are_joined(links: [Link], a: Place, b: Place) -> Bool {
+  piece_of(links, a) == piece_of(links, b)
+}
+
+// Whether each pipe joined two pieces that were apart.
+pub spec fn has_no_loop(links: [Link]) -> Bool {
+  last = links.last() else return true
+  earlier = links[..links.size - 1]
+  has_no_loop(earlier) and not are_joined(earlier, last.from, last.to)
+}
+
+// The pipe between two pieces, turned to lead out of the one that has `start`.
+spec fn crossing(links: [Link], bridge: Link, start: Place) -> Link {
+  if are_joined(links, start, bridge.from) { bridge } else { turned(bridge) }
+}
+
+// Adds up the pipes between two places that are joined.
+pub spec fn beats_between(links: [Link], a: Place, b: Place) -> Int {
+  claim result >= 0
+
+  last = links.last() else return 0
+  earlier = links[..links.size - 1]
+  if are_joined(earlier, a, b) { return beats_between(earlier, a, b) }
+  bridge = crossing(earlier, last, a)
+  beats_between(earlier, a, bridge.from) + bridge.beats + beats_between(earlier, bridge.to, b)
+}
+
+// The pipe to take from `a` to get to `b`, if they're two places that are joined.
+pub spec fn first_step(links: [Link], a: Place, b: Place) -> Link? {
+  last = try links.last()
+  earlier = links[..links.size - 1]
+  if are_joined(earlier, a, b) { return first_step(earlier, a, b) }
+  if not are_joined(links, a, b) { return none }
+  bridge = crossing(earlier, last, a)
+  if a == bridge.from { bridge } else { first_step(earlier, a, bridge.from) }
+}
+
+// Whether the place is at the far end of this pipe, or anywhere beyond it.
+pub spec fn leads_to(links: [Link], link: Link, place: Place) -> Bool {
+  first_step(links, link.from, place) == link
+}
+
+// Whether these pipes lead from `a` to `b`, end to end, without turning back.
+pub spec fn is_route(links: [Link], route: [Link], a: Place, b: Place) -> Bool {
+  step = route.first() else return a == b
+  is_laid(links, step)
+    and step.from == a
+    and (route.size == 1 or route[1].to != a)
+    and is_route(links, route[1..], step.to, b)
+}
+
+// This ties the definitions above to routes, which don't depend on the order of laying. With no
+// loop, no route comes back to its start, and every route between two places has the same length.
+pub proof fn has_one_route(links: [Link], route: [Link], a: Place, b: Place) {
+  require has_no_loop(links), is_route(links, route, a, b)
+  claim are_joined(links, a, b) and route.is_empty() == (a == b)
+  claim route.first() == first_step(links, a, b)
+  claim route.sum(link => link.beats) == beats_between(links, a, b)
+
+  stays_put(links, a)
+  if route.first() is some(step) {
+    has_one_route(links, route[1..], step.to, b)
+    goes_on(links, step, b)
+    steps_closer(links, a, b)
+  }
+}
+
+// The pipes at a place, each turned to lead away from it.
+pub spec fn links_at(links: [Link], place: Place) -> [Link] {
+  claim every link in result { is_laid(links, link) and link.from == place }
+
+  last = links.last() else return []
+  earlier = links_at(links[..links.size - 1], place)
+  outward = if last.from == place { earlier + [last] } else { earlier }
+  if last.to == place { outward + [turned(last)] } else { outward }
+}
