@@ -1,10 +1,11 @@
-// The player's diagram. It may be in several pieces, but it never has a loop, a shower with two
-// pipes or a junction with four. A junction exists for as long as a pipe names it.
+// The player's diagram, which may be in several pieces. A junction exists for as long as a pipe
+// names it.
 import ./neighbors
 import ./notebook { Duet, Notebook }
 import ./plumbing { Beats, Shower, ShowerCount }
 import ./routes {
-  are_joined, beats_between, first_step, has_no_loop, is_laid, is_route, leads_to, links_at,
+  position_of, junctions_of, pipe_count, are_joined, beats_between, first_step, has_no_loop,
+  is_laid, is_route, leads_to, links_at,
 }
 
 pub type Place = shower(Shower) | junction(Text)
@@ -31,7 +32,17 @@ fn Link.joins(self, a: Place, b: Place) -> Bool {
 }
 
 pub type Diagram { pub readonly showers: ShowerCount, pub readonly links: List<Link> = [] }
-  claim has_no_loop(@links)
+  claim obeys_the_rules(@links, @showers)
+
+// No loop, one pipe at a shower, three at a junction, and no place that the building can't have.
+pub spec fn obeys_the_rules(links: [Link], showers: Int) -> Bool {
+  has_no_loop(links) and junctions_of(links).size <= showers - 2 and every place: Place {
+    pipe_count(links, place) <= match place {
+      :shower(shower) => if shower < showers { 1 } else { 0 }
+      :junction(_) => 3
+    }
+  }
+}
 
 // Why an edit wasn't made.
 pub type Refusal =
@@ -71,9 +82,15 @@ pub fn Diagram.links_after(self, link: Link) -> List<Link> {
   @links_from(link.to).filter(next => next.to != link.from)
 }
 
-pub fn Diagram.junctions(self) -> List<Place> {
+pub fn Diagram.junctions(self) -> List<Place> { junctions_in(@links) }
+
+fn junctions_in(links: [Link]) -> List<Place> {
+  claim result == junctions_of(links)
+
   var found = List<Place>()
-  for link in @links {
+  for done, link in links {
+    invariant found == junctions_of(links[..done])
+
     if link.from is :junction(_) { found.push_unique(link.from) }
     if link.to is :junction(_) { found.push_unique(link.to) }
   }
@@ -125,13 +142,33 @@ pub fn Diagram.delay(self, a: Shower, b: Shower) -> Int? {
   route.sum(link => link.beats)
 }
 
+// Whether a pipe could end here. Any junction could, but only this building's showers.
+pub fn Diagram.has_place(self, place: Place) -> Bool {
+  match place {
+    :shower(shower) => shower < @showers
+    :junction(_) => true
+  }
+}
+
 // Adds a pipe, or changes its length if it's there already.
 pub fn Diagram.lay(edit self, link: Link) {
+  require @has_place(link.from), @has_place(link.to)
+
+  // A new pipe is refused only if it would break a rule.
+  spec known_at = position_of(old @links, link.from, link.to)
+  claim fails == (known_at is none and not obeys_the_rules(old @links + [link], @showers))
   claim if fails { self == old self }
+  claim if succeeds {
+    @links == match known_at {
+      some(at) => (old @links).with_item_at(at, Link { ..(old @links)[at], beats: link.beats })
+      none => old @links + [link]
+    }
+  }
 
   if @links.find_where(laid => laid.joins(link.from, link.to)) is some(at) {
     @links[at].beats = link.beats
     proof routes.lengths_make_no_loop(old @links, @links)
+    proof routes.has_no_new_junction(old @links, @links)
     return
   }
 
@@ -140,17 +177,20 @@ pub fn Diagram.lay(edit self, link: Link) {
     if @links_from(place).size == place.sockets() { fail Refusal.is_full(place) }
   }
 
-  grown = Diagram { showers: @showers, links: @links + [link] }
+  grown = @links + [link]
   most = @showers - 2  // Each shower after the second needs one junction.
-  if grown.junctions().size > most { fail Refusal.too_many_junctions(most) }
-  self = grown
+  if junctions_in(grown).size > most { fail Refusal.too_many_junctions(most) }
+  @links = grown
 }
 
 pub fn Diagram.cut(edit self, a: Place, b: Place) {
-  claim if fails { self == old self }
+  spec known_at = position_of(old @links, a, b)
+  claim fails == (known_at is none)
+  claim if known_at is some(at) { @links == (old @links).without(at) } else { self == old self }
 
   at = @links.find_where(link => link.joins(a, b)) else fail Refusal.no_such_pipe(a, b)
   proof routes.cut_makes_no_loop(@links, at)
+  proof routes.has_no_new_junction(@links, @links.without(at))
   _ = @links.remove(at)
 }
 

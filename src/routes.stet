@@ -12,6 +12,11 @@ pub spec fn is_laid(links: [Link], link: Link) -> Bool {
   links.has(link) or links.has(turned(link))
 }
 
+// Where the pipe between two places is in the list, if it's there.
+pub spec fn position_of(links: [Link], a: Place, b: Place) -> Int? {
+  links.find_where(link => (link.from == a and link.to == b) or (link.from == b and link.to == a))
+}
+
 // Names the piece that a place is in. A pipe makes one piece of the two at its ends.
 pub spec fn piece_of(links: [Link], place: Place) -> Place {
   last = links.last() else return place
@@ -87,9 +92,30 @@ pub proof fn has_one_route(links: [Link], route: [Link], a: Place, b: Place) {
   }
 }
 
+// How many pipes end at this place.
+pub spec fn pipe_count(links: [Link], place: Place) -> Int {
+  links.count(link => link.from == place) + links.count(link => link.to == place)
+}
+
+// The junctions that the pipes name, once each.
+pub spec fn junctions_of(links: [Link]) -> [Place] {
+  claim result.all_distinct(place => place)
+  claim every place: Place {
+    result.has(place) == (place is :junction(_) and pipe_count(links, place) > 0)
+  }
+
+  last = links.last() else return []
+  with_junction(with_junction(junctions_of(links[..links.size - 1]), last.from), last.to)
+}
+
+spec fn with_junction(junctions: [Place], place: Place) -> [Place] {
+  if place is :junction(_) and not junctions.has(place) { junctions + [place] } else { junctions }
+}
+
 // The pipes at a place, each turned to lead away from it.
 pub spec fn links_at(links: [Link], place: Place) -> [Link] {
   claim every link in result { is_laid(links, link) and link.from == place }
+  claim result.size == pipe_count(links, place)
 
   last = links.last() else return []
   earlier = links_at(links[..links.size - 1], place)

@@ -150,3 +150,10 @@ pub proof fn first_step_is_listed(links: [Link], a: Place, b: Place) {
   steps_closer(links, a, b)
   if first_step(links, a, b) is some(step) { is_listed(links, step) }
 }
+
+pub proof fn has_no_new_junction(before: [Link], after: [Link]) {
+  require every place: Place { pipe_count(after, place) <= pipe_count(before, place) }
+  claim junctions_of(after).size <= junctions_of(before).size
+
+  pigeonhole(junctions_of(after), place => place, junctions_of(before))
+}
