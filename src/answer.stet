@@ -1,18 +1,53 @@
 // Turns a finished diagram into plumbing, which is where its junctions lose their names, and back.
+part proofs/answer
+
 import ./diagram { Diagram, Link, Place }
-import ./plumbing { Pipe, Plumbing, Shower, first_shower }
+import ./plumbing { Pipe, Plumbing, Shower, feeds, first_shower, fork_depth, is_tree, path_beats }
+import ./routes { are_joined, beats_between, is_laid, junctions_of, leads_to, links_at, pipe_count }
 
 pub data Unfinished { left_out: List<Shower> }
 
+// Whether the diagram joins every shower to the first.
+pub spec fn is_finished(plan: Diagram) -> Bool {
+  every shower: Shower {
+    if shower < plan.showers {
+      are_joined(plan.links, :shower(first_shower), :shower(shower))
+    }
+  }
+}
+
+pub spec fn is_filled(plan: Diagram, place: Place) -> Bool {
+  pipe_count(plan.links, place) == if place is :shower(_) { 1 } else { 3 }
+}
+
 fn pipe_along(plan: Diagram, link: Link) -> Pipe {
+  proved require is_laid(plan.links, link), open_sockets(plan, link) == 0
+  claim is_tree(result)
+  claim every shower: Shower {
+    feeds(result, shower) == leads_to(plan.links, link, :shower(shower))
+  }
+
+  claim every place: Place {
+    if leads_to(plan.links, link, place) { is_filled(plan, place) }
+  }
+
+  proof branches_out(plan, link)
+  proof sockets_add_up(plan, link)
   if link.to is :shower(shower) { return Pipe { beats: link.beats, end: :shower(shower) } }
 
+  prove onward(plan.links, link).size == 2  // So the next line can't panic.
   [left, right] = plan.links_after(link) else panic("a finished junction has three pipes")
   Pipe { beats: link.beats, end: :junction(pipe_along(plan, left), pipe_along(plan, right)) }
 }
 
 // The showers that the diagram doesn't join to the first one.
 pub fn left_out(plan: Diagram) -> List<Shower> {
+  claim every shower: Shower {
+    result.has(shower)
+      == (shower < plan.showers
+        and not are_joined(plan.links, :shower(first_shower), :shower(shower)))
+  }
+
   var showers = List<Shower>()
   for shower in 0..plan.showers {
     if plan.delay(first_shower, shower) is none { showers.push(shower) }
@@ -24,13 +59,25 @@ pub fn left_out(plan: Diagram) -> List<Shower> {
 // A diagram is finished once every shower is joined. That takes all the junctions that it may have,
 // with three pipes each, so there can't be a bend, a stub or a stray piece as well.
 pub fn plumbing_of(plan: Diagram) -> Plumbing {
+  claim succeeds == is_finished(plan)
   claim if succeeds { result.showers == plan.showers }
+  claim if succeeds {
+    every place: Place {
+      if pipe_count(plan.links, place) > 0 {
+        are_joined(plan.links, :shower(first_shower), place) and is_filled(plan, place)
+      }
+    }
+  }
 
   missing = left_out(plan)
   if not missing.is_empty() { fail Unfinished { left_out: missing } }
 
+  proof starts_with_one_pipe(plan)
+  prove pipe_count(plan.links, :shower(first_shower)) == 1  // So the next line can't panic.
   [link] = plan.links_from(:shower(first_shower)) else panic("a joined shower has one pipe")
-  Plumbing.of(plan.showers, pipe_along(plan, link)) else panic("a diagram has no loops")
+  trunk = pipe_along(plan, link)
+  prove plumbing.joins(trunk, plan.showers)  // So the next line can't panic.
+  Plumbing.of(plan.showers, trunk) else panic("a diagram has no loops")
 }
 
 fn lay_pipe(edit plan: Diagram, from: Place, pipe: Pipe) {
