@@ -16,6 +16,15 @@ pub spec fn is_finished(plan: Diagram) -> Bool {
   }
 }
 
+// Whether the diagram's pipes add up to the building's delay, between every two showers.
+pub spec fn has_delays_of(plan: Diagram, building: Plumbing) -> Bool {
+  every a: Shower, b: Shower {
+    if a < plan.showers and b < plan.showers {
+      beats_between(plan.links, :shower(a), :shower(b)) == path_beats(building.trunk, a, b)
+    }
+  }
+}
+
 pub spec fn is_filled(plan: Diagram, place: Place) -> Bool {
   pipe_count(plan.links, place) == if place is :shower(_) { 1 } else { 3 }
 }
@@ -23,21 +32,23 @@ pub spec fn is_filled(plan: Diagram, place: Place) -> Bool {
 fn pipe_along(plan: Diagram, link: Link) -> Pipe {
   proved require is_laid(plan.links, link), open_sockets(plan, link) == 0
   claim is_tree(result)
-  claim every shower: Shower {
-    feeds(result, shower) == leads_to(plan.links, link, :shower(shower))
-  }
-
+  claim feeds_as_drawn(plan.links, link, result)
   claim every place: Place {
     if leads_to(plan.links, link, place) { is_filled(plan, place) }
   }
 
+  claim forks_as_drawn(plan.links, link, result)
+
   proof branches_out(plan, link)
   proof sockets_add_up(plan, link)
+  proof routes.counts_along(plan.links, link)
   if link.to is :shower(shower) { return Pipe { beats: link.beats, end: :shower(shower) } }
 
   prove onward(plan.links, link).size == 2  // So the next line can't panic.
   [left, right] = plan.links_after(link) else panic("a finished junction has three pipes")
-  Pipe { beats: link.beats, end: :junction(pipe_along(plan, left), pipe_along(plan, right)) }
+  pipe = Pipe { beats: link.beats, end: :junction(pipe_along(plan, left), pipe_along(plan, right)) }
+  proof junction_forks_as_drawn(plan.links, link, left, right, pipe)
+  pipe
 }
 
 // The showers that the diagram doesn't join to the first one.
@@ -60,7 +71,10 @@ pub fn left_out(plan: Diagram) -> List<Shower> {
 // with three pipes each, so there can't be a bend, a stub or a stray piece as well.
 pub fn plumbing_of(plan: Diagram) -> Plumbing {
   claim succeeds == is_finished(plan)
-  claim if succeeds { result.showers == plan.showers }
+  claim if succeeds {
+    result.showers == plan.showers and has_delays_of(plan, result)
+  }
+
   claim if succeeds {
     every place: Place {
       if pipe_count(plan.links, place) > 0 {
@@ -77,6 +91,7 @@ pub fn plumbing_of(plan: Diagram) -> Plumbing {
   [link] = plan.links_from(:shower(first_shower)) else panic("a joined shower has one pipe")
   trunk = pipe_along(plan, link)
   prove plumbing.joins(trunk, plan.showers)  // So the next line can't panic.
+  proof forks_give_delays(plan, link, trunk)
   Plumbing.of(plan.showers, trunk) else panic("a diagram has no loops")
 }
 

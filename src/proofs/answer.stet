@@ -159,3 +159,73 @@ proof fn all_but_first(links: [Link], link: Link, count: Int) {
 
   if count > 1 { all_but_first(links, link, count - 1) }
 }
+
+// Whether the ways down the pipe fork where the diagram's routes along the link do.
+spec fn forks_as_drawn(links: [Link], link: Link, pipe: Pipe) -> Bool {
+  every a: Shower, b: Shower {
+    if feeds(pipe, a) and feeds(pipe, b) {
+      2 * fork_depth(pipe, a, b)
+        == beats_between(links, link.from, :shower(a))
+          + beats_between(links, link.from, :shower(b))
+          - beats_between(links, :shower(a), :shower(b))
+    }
+  }
+}
+
+spec fn feeds_as_drawn(links: [Link], link: Link, pipe: Pipe) -> Bool {
+  every shower: Shower {
+    feeds(pipe, shower) == leads_to(links, link, :shower(shower))
+  }
+}
+
+proof fn junction_forks_as_drawn(links: [Link], link: Link, left: Link, right: Link, pipe: Pipe) {
+  require routes.has_no_loop(links), left != right, left.from == link.to, right.from == link.to
+  require pipe.beats == link.beats, feeds_as_drawn(links, link, pipe)
+  require pipe.end is :junction(one, other)
+    and feeds_as_drawn(links, left, one)
+    and forks_as_drawn(links, left, one)
+    and feeds_as_drawn(links, right, other)
+    and forks_as_drawn(links, right, other)
+  claim forks_as_drawn(links, link, pipe)
+
+  routes.counts_along(links, link)
+  routes.counts_along(links, left)
+  routes.counts_along(links, right)
+  prove every a: Shower, b: Shower {
+    if feeds(pipe, a) and feeds(pipe, b) {
+      2 * fork_depth(pipe, a, b)
+        == beats_between(links, link.from, :shower(a))
+          + beats_between(links, link.from, :shower(b))
+          - beats_between(links, :shower(a), :shower(b))
+    }
+  } by {
+    if leads_to(links, left, :shower(a)) != leads_to(links, left, :shower(b)) {
+      routes.passes_through(links, link.to, :shower(a), :shower(b))
+    }
+  }
+}
+
+proof fn forks_give_delays(plan: Diagram, link: Link, trunk: Pipe) {
+  require is_finished(plan), link.from == :shower(first_shower)
+  require plumbing.joins(trunk, plan.showers), forks_as_drawn(plan.links, link, trunk)
+  claim every a: Shower, b: Shower {
+    if a < plan.showers and b < plan.showers {
+      beats_between(plan.links, :shower(a), :shower(b)) == path_beats(trunk, a, b)
+    }
+  } by {
+    plumbing.path_passes_fork(trunk, a, b)
+    routes.counts_along(plan.links, link)
+    routes.stays_put(plan.links, link.from)
+    if b == first_shower {
+      routes.passes_through(plan.links, link.from, :shower(a), link.from)
+    }
+
+    prove if feeds(trunk, a) {
+      fork_depth(trunk, a, a) == beats_between(plan.links, link.from, :shower(a))
+    }
+
+    prove if feeds(trunk, b) {
+      fork_depth(trunk, b, b) == beats_between(plan.links, link.from, :shower(b))
+    }
+  }
+}

@@ -157,3 +157,39 @@ pub proof fn has_no_new_junction(before: [Link], after: [Link]) {
 
   pigeonhole(junctions_of(after), place => place, junctions_of(before))
 }
+
+// If two routes leave a place by different pipes, the route between their ends is both of them.
+pub proof fn passes_through(links: [Link], middle: Place, a: Place, b: Place) {
+  require has_no_loop(links), are_joined(links, middle, a), are_joined(links, middle, b)
+  require first_step(links, middle, a) != first_step(links, middle, b) or a == middle or b == middle
+  claim beats_between(links, a, b)
+    == beats_between(links, middle, a) + beats_between(links, middle, b)
+  decreases beats_between(links, middle, a)
+
+  stays_put(links, middle)
+  steps_closer(links, middle, a)
+  if first_step(links, middle, a) is some(step) {
+    joins_its_ends(links, step)
+    has_two_sides(links, step, a)
+    has_two_sides(links, step, b)
+    steps_closer(links, step.to, b)
+    passes_through(links, step.to, a, b)
+  }
+}
+
+// A place beyond a pipe is that pipe's length further from its near end than from its far end.
+pub proof fn counts_along(links: [Link], link: Link) {
+  claim every place: Place { beats_between(links, place, place) == 0 } by {
+    stays_put(links, place)
+  }
+
+  claim every place: Place {
+    if leads_to(links, link, place) {
+      are_joined(links, link.from, place)
+        and beats_between(links, link.from, place)
+          == link.beats + beats_between(links, link.to, place)
+    }
+  } by {
+    steps_closer(links, link.from, place)
+  }
+}
