@@ -10,6 +10,7 @@ import ./diagram { Clash, Diagram, Edit }
 import ./drawing
 import ./game { Game, Rehearsal }
 import ./hints
+import ./layout
 import ./lessons
 import ./neighbors { initial, name }
 import ./plumbing { Plumbing, Shower, ShowerCount, path_beats }
@@ -20,6 +21,14 @@ pub type Session {
   game: Game,
   plan: Diagram,
   earlier_plans: List<Diagram> = [],
+}
+  claim @plan.showers == @game.showers()
+  claim every earlier in @earlier_plans { earlier.showers == @game.showers() }
+
+// Whether the diagram is the building's plumbing: it's finished, and every route in it has the true
+// length. That leaves no choice of layout, and says nothing of names or of the order of drawing.
+spec fn is_right(plan: Diagram, building: Plumbing) -> Bool {
+  answer.is_finished(plan) and answer.has_delays_of(plan, building)
 }
 
 pub fn Session.new(number: BuildingNumber, showers: ShowerCount) -> Session {
@@ -77,6 +86,24 @@ pub fn Session.reply(edit self, line: Str) -> Text {
       and (before.notebook.has_heard(a, b) or before.duets_left() > 0) {
     beats = path_beats(before.truth().trunk, a, b)
     result.starts_with("{name(a)} sings, and {name(b)} joins in {beats} beats later.")
+  }
+
+  // A check wins if the diagram is right, and only then.
+  claim if typed returns :check {
+    (Game.judge returned :right) == is_right((old self).plan, before.truth())
+  }
+
+  // The game ends when the player leaves or wins, or checks a wrong answer and can't pay for it.
+  claim if typed returns asked and not old @is_over() {
+    match asked {
+      :solve | :quit => @is_over()
+      :check => if is_right((old self).plan, before.truth()) {
+        @is_over()
+      } else {
+        not @is_over() or before.duets_left() == 0
+      }
+      else => not @is_over()
+    }
   }
 
   command = commands.parse(line, @game.showers()) catch mistake { return mistake.message }
@@ -176,11 +203,14 @@ fn Session.diagram(self) -> Text {
 }
 
 fn Session.check(edit self) -> Text {
+  claim (Game.judge returned :right) == is_right(@plan, @game.choir.truth())
+
   drawn = answer.plumbing_of(@plan) catch unfinished {
     missing = neighbors.names_of(unfinished.left_out)
     return "Not yet: your diagram has no path from Ada to {missing}."
   }
 
+  proof delays_decide(@plan, drawn, @game.choir.truth())
   match @game.judge(drawn) {
     :right => "That's it! The whole building comes in on the chord.\n{@score()}"
     :contradicts(heard) => wording.clash(Clash { heard, drawn: drawn.delay(heard.a, heard.b) })

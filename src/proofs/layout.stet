@@ -97,7 +97,7 @@ proof fn unfed_is_like_first(trunk: Pipe, a: Shower, b: Shower) {
   plumbing.path_passes_fork(trunk, a, b)
 }
 
-proof fn pairs_are_enough(one: Plumbing, other: Plumbing) {
+pub proof fn pairs_are_enough(one: Plumbing, other: Plumbing) {
   require one.showers == other.showers
   require every a: Shower, b: Shower {
     if a < b < one.showers { path_beats(one.trunk, a, b) == path_beats(other.trunk, a, b) }

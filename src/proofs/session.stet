@@ -1,4 +1,4 @@
-// Why no reply can give away a pipe that the player hasn't heard.
+// Why no reply can give away a pipe that the player hasn't heard, and why the right diagram wins.
 part of session
 
 // Whether two games look the same to their players. Their buildings may be quite different.
@@ -22,4 +22,14 @@ pub fn keeps_the_secret(edit one: Session, edit other: Session, line: Str) -> Pr
   if one.is_over() or other.is_over() { return proof_only(true) }
   if one.game.choir.notebook != other.game.choir.notebook { return proof_only(true) }
   proof_only(if were_alike { one_reply == other_reply and look_alike(one, other) })
+}
+
+// The judge compares layouts, which comes to the same as comparing the diagram's delays.
+proof fn delays_decide(plan: Diagram, drawn: Plumbing, hidden: Plumbing) {
+  require drawn.showers == plan.showers, hidden.showers == plan.showers
+  require answer.has_delays_of(plan, drawn)
+  claim layout.is_same_layout(drawn.trunk, hidden.trunk) == answer.has_delays_of(plan, hidden)
+
+  layout.delays_fix_the_layout(drawn, hidden)
+  if answer.has_delays_of(plan, hidden) { layout.pairs_are_enough(drawn, hidden) }
 }
