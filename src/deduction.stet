@@ -2,10 +2,10 @@
 //
 // The method in method.stet picks its own duets from the start. This has to make do with any notes,
 // and has nothing else to go on.
-import ./diagram { Diagram, Link, Tap }
+import ./diagram { Diagram, Link, Place, Tap }
 import ./notebook { Duet, Notebook }
-import ./plumbing { Shower, ShowerCount }
-import ./triangle { beats_to_junction }
+import ./plumbing { Plumbing, Shower, ShowerCount }
+import ./triangle { beats_to_junction, beats_together }
 
 // The largest piece of the plumbing that the notes were found to settle.
 pub data Settled {
@@ -16,8 +16,27 @@ pub data Settled {
 // Three showers, and the tap that would join `shower` to the path between the two others.
 pub data Sighting { a: Shower, b: Shower, shower: Shower, tap: Tap }
 
+// Whether the tap is just where the building's paths between these three showers part.
+pub spec fn Sighting.is_true_of(self, building: Plumbing) -> Bool {
+  (@tap.from, @tap.to, @tap.shower) == (Place.shower(@a), Place.shower(@b), @shower)
+    and @tap.along == beats_together(building.trunk, @a, @b, @shower)
+    and @tap.beats == beats_together(building.trunk, @shower, @a, @b)
+}
+
 // Returns none unless the notes have all three delays.
 pub fn sight(notes: Notebook, a: Shower, b: Shower, shower: Shower) -> Sighting? {
+  claim (result is not none)
+    == (notes.has_heard(a, b) and notes.has_heard(a, shower) and notes.has_heard(b, shower))
+  claim if result is some(seen) { (seen.a, seen.b, seen.shower) == (a, b, shower) }
+  claim every building: Plumbing {
+    if notes.is_true_of(building) and result is some(seen) { seen.is_true_of(building) }
+  } by {
+    triangle.counts_twice(building.trunk, a, b, shower)
+    triangle.counts_twice(building.trunk, shower, a, b)
+    plumbing.path_is_two_way(building.trunk, a, shower)
+    plumbing.path_is_two_way(building.trunk, b, shower)
+  }
+
   between = try notes.delay(a, b)
   to_a = try notes.delay(a, shower)
   to_b = try notes.delay(b, shower)

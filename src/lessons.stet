@@ -5,7 +5,8 @@ import ./diagram { Diagram, Link, Place }
 import ./drawing
 import ./neighbors { listed, name }
 import ./notebook { Duet, Notebook }
-import ./plumbing { Shower, first_shower }
+import ./plumbing { Plumbing, Shower, first_shower, path_beats }
+import ./routes { are_joined, beats_between }
 import ./triangle { beats_to_junction }
 
 // The sum that gives the beats from `a` to the junction, written out.
@@ -46,23 +47,50 @@ fn tap_command(sighting: Sighting) -> Text {
   "tap {name(shower)} {name(a)} {name(b)} {tap.along} {tap.beats}"
 }
 
-// What the junction means for the player's diagram, if that's plain.
-fn advice(a: Shower, b: Shower, c: Shower, known: Notebook, plan: Diagram) -> Text? {
+// What a junction means for the player's diagram.
+type Advice =
+  | start(Sighting, between: Int)  // Lay the whole path first, and then tap into it.
+  | tap(Sighting)
+  | third_pipe(Sighting, junction: Place)  // The diagram has that junction already.
+
+// Whether the advice is about a real junction, and puts it where the building has it. A tap is
+// measured along the diagram's path, so that path has to have its true length.
+spec fn is_sound(given: Advice, plan: Diagram, building: Plumbing) -> Bool {
+  match given {
+    :start(sighting, between) => sighting.is_true_of(building)
+      and plan.links.is_empty()
+      and between == path_beats(building.trunk, sighting.a, sighting.b)
+    :tap(sighting) | :third_pipe(sighting, _) => sighting.is_true_of(building)
+      and are_joined(plan.links, sighting.tap.from, sighting.tap.to)
+      and beats_between(plan.links, sighting.tap.from, sighting.tap.to)
+        == path_beats(building.trunk, sighting.a, sighting.b)
+  }
+}
+
+// Returns none unless it's plain what the junction of these three means.
+fn advice(a: Shower, b: Shower, c: Shower, known: Notebook, plan: Diagram) -> Advice? {
+  claim every building: Plumbing {
+    if known.is_true_of(building) and result is some(given) { is_sound(given, plan, building) }
+  }
+
   for (from, to, shower) in [(a, b, c), (a, c, b), (b, c, a)] {
     sighting = try sight(known, from, to, shower)
     between = try known.delay(from, to)
-    if plan.links.is_empty() {
-      return "To draw it: pipe {name(from)} {name(to)} {between}, and then {tap_command(sighting)}"
-    }
-
+    if plan.links.is_empty() { return :start(sighting, between) }
     if plan.has_pipe(shower) or plan.delay(from, to) != between { continue }
-    reason = plan.refusal(sighting.tap) else return "To draw it: {tap_command(sighting)}"
-    if reason is :is_full(junction) {
-      return "That's your junction {junction.label()}, so {name(shower)} is somewhere down its third pipe."
-    }
+    reason = plan.refusal(sighting.tap) else return :tap(sighting)
+    if reason is :is_full(junction) { return :third_pipe(sighting, junction) }
   }
 
   none
+}
+
+fn Advice.words(self) -> Text {
+  match self {
+    :start(sighting, between) => "To draw it: pipe {name(sighting.a)} {name(sighting.b)} {between}, and then {tap_command(sighting)}"
+    :tap(sighting) => "To draw it: {tap_command(sighting)}"
+    :third_pipe(sighting, junction) => "That's your junction {junction.label()}, so {name(sighting.shower)} is somewhere down its third pipe."
+  }
 }
 
 pub fn locate(a: Shower, b: Shower, c: Shower, notes: Notebook, plan: Diagram) -> Text {
@@ -80,7 +108,7 @@ pub fn locate(a: Shower, b: Shower, c: Shower, notes: Notebook, plan: Diagram) -
     text.add("\nYour other duets gave the delay for {paths(unheard)}.")
   }
 
-  if advice(a, b, c, known, plan) is some(line) { text.add("\n{line}") }
+  if advice(a, b, c, known, plan) is some(given) { text.add("\n{given.words()}") }
   text
 }
 

@@ -38,6 +38,16 @@ test "the advice says whether the junction is a new one" {
   expect locate(dev, ada, cleo, heard, first_three()).ends_with("To draw it: tap Dev Ada Cleo 7 7")
 }
 
+test "there's no advice about a path that's drawn with the wrong length" {
+  heard = notes([(ada, bo), (ada, cleo), (bo, cleo), (ada, dev), (bo, dev)])
+  var plan = Diagram(5)
+  plan.lay(Link { from: :shower(ada), to: :shower(bo), beats: each(4, 6) })
+  expect locate(ada, bo, cleo, heard, plan).ends_with("└──5─ Cleo")
+
+  plan.tap(Tap { shower: cleo, from: :shower(ada), to: :shower(bo), along: 3, beats: 5 })
+  expect locate(ada, bo, dev, heard, plan).ends_with("└──11─ Dev")
+}
+
 test "a delay that follows from the others will do" {
   heard = notes([(ada, eve), (ada, bo), (bo, eve), (ada, dev), (dev, eve)])
   text = locate(bo, dev, eve, heard, first_three())

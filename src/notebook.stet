@@ -26,6 +26,11 @@ pub spec fn Notebook.is_true_of(self, building: Plumbing) -> Bool {
 // Returns none if these two haven't sung together.
 pub fn Notebook.delay(self, a: Shower, b: Shower) -> Int? {
   claim (result is not none) == @has_heard(a, b)
+  claim every building: Plumbing {
+    if @is_true_of(building) and result is some(beats) { beats == path_beats(building.trunk, a, b) }
+  } by {
+    plumbing.path_is_two_way(building.trunk, a, b)
+  }
 
   @duets.first_where(duet => duet.is_between(a, b))?.beats
 }

@@ -15,7 +15,7 @@ pub spec fn beats_together(pipe: Pipe, a: Shower, b: Shower, c: Shower) -> Int {
   own + beats_together(left, a, b, c) + beats_together(right, a, b, c)
 }
 
-proof fn counts_twice(pipe: Pipe, a: Shower, b: Shower, c: Shower) {
+pub proof fn counts_twice(pipe: Pipe, a: Shower, b: Shower, c: Shower) {
   claim path_beats(pipe, a, b) + path_beats(pipe, a, c) - path_beats(pipe, b, c)
     == 2 * beats_together(pipe, a, b, c)
 }
