@@ -25,16 +25,12 @@ pub spec fn has_delays_of(plan: Diagram, building: Plumbing) -> Bool {
   }
 }
 
-pub spec fn is_filled(plan: Diagram, place: Place) -> Bool {
-  pipe_count(plan.links, place) == if place is :shower(_) { 1 } else { 3 }
-}
-
 fn pipe_along(plan: Diagram, link: Link) -> Pipe {
   proved require is_laid(plan.links, link), open_sockets(plan, link) == 0
   claim is_tree(result)
   claim feeds_as_drawn(plan.links, link, result)
   claim every place: Place {
-    if leads_to(plan.links, link, place) { is_filled(plan, place) }
+    if leads_to(plan.links, link, place) { plan.is_filled(place) }
   }
 
   claim forks_as_drawn(plan.links, link, result)
@@ -78,7 +74,7 @@ pub fn plumbing_of(plan: Diagram) -> Plumbing {
   claim if succeeds {
     every place: Place {
       if pipe_count(plan.links, place) > 0 {
-        are_joined(plan.links, :shower(first_shower), place) and is_filled(plan, place)
+        are_joined(plan.links, :shower(first_shower), place) and plan.is_filled(place)
       }
     }
   }

@@ -1,11 +1,13 @@
 // The player's diagram, which may be in several pieces. A junction exists for as long as a pipe
 // names it.
+part proofs/diagram
+
 import ./neighbors
 import ./notebook { Duet, Notebook }
 import ./plumbing { Beats, Shower, ShowerCount }
 import ./routes {
-  position_of, junctions_of, pipe_count, are_joined, beats_between, first_step, has_no_loop,
-  is_laid, is_route, leads_to, links_at,
+  agree_on, is_along, position_of, junctions_of, pipe_count, are_joined, beats_between, first_step,
+  has_no_loop, is_laid, is_route, leads_to, links_at,
 }
 
 pub type Place = shower(Shower) | junction(Text)
@@ -142,6 +144,11 @@ pub fn Diagram.delay(self, a: Shower, b: Shower) -> Int? {
   route.sum(link => link.beats)
 }
 
+// Whether a place has all the pipes that it can have.
+pub spec fn Diagram.is_filled(self, place: Place) -> Bool {
+  pipe_count(@links, place) == if place is :shower(_) { 1 } else { 3 }
+}
+
 // Whether a pipe could end here. Any junction could, but only this building's showers.
 pub fn Diagram.has_place(self, place: Place) -> Bool {
   match place {
@@ -157,6 +164,7 @@ pub fn Diagram.lay(edit self, link: Link) {
   // A new pipe is refused only if it would break a rule.
   spec known_at = position_of(old @links, link.from, link.to)
   claim fails == (known_at is none and not obeys_the_rules(old @links + [link], @showers))
+  claim if fails :is_full(full) { (full == link.from or full == link.to) and @is_filled(full) }
   claim if fails { self == old self }
   claim if succeeds {
     @links == match known_at {
@@ -196,6 +204,8 @@ pub fn Diagram.cut(edit self, a: Place, b: Place) {
 
 // The first of j1, j2 and so on that isn't in use.
 pub fn Diagram.spare_junction(self) -> Place {
+  claim result is :junction(_) and pipe_count(@links, result) == 0
+
   used = @junctions()
   var number = 1
   while used.has(:junction("j{number}")) { number += 1 }
@@ -206,18 +216,48 @@ pub fn Diagram.spare_junction(self) -> Place {
 // first.
 pub data Tap { shower: Shower, from: Place, to: Place, along: Beats, beats: Beats }
 
+// Puts a new junction in a pipe, `along` beats from its start.
+fn Diagram.split(edit self, link: Link, junction: Place, along: Beats) {
+  proved require is_laid(@links, link), along < link.beats
+  proved require junction is :junction(_), pipe_count(@links, junction) == 0
+  claim never fails :is_full(_)
+  claim @showers == old @showers
+  claim if succeeds { is_split_at(old @links, @links, link, junction, along) }
+  claim if succeeds { keeps_the_showers(old @links, @links) }
+
+  near = Link { from: link.from, to: junction, beats: along }
+  far = Link { from: junction, to: link.to, beats: link.beats - along }
+  proof is_found(@links, link)
+  @cut(link.from, link.to)
+  proof halves_fit(old @links, @links, link, near, far)
+  @lay(near)
+  @lay(far)
+  proof split_keeps_delays(old @links, @links, link, near, far)
+}
+
 // Returns the junction that's so far along a path, after splitting a pipe if there's none there.
 fn Diagram.junction_along(edit self, from: Place, to: Place, along: Beats) -> Place {
+  claim never fails :is_full(_)
+  claim @showers == old @showers
+  claim if succeeds {
+    result is :junction(_)
+      and is_along(@links, from, to, result, along)
+      and (self == old self or pipe_count(@links, result) == 2)
+      and keeps_the_showers(old @links, @links)
+  }
+
   route = @route(from, to) else fail Refusal.not_joined(from, to)
   var passed = 0
-  for link in route {
+  for at, link in route {
+    invariant self == old self and passed == route[..at].sum(each => each.beats) and passed < along
+
+    proof measures_along(@links, route, from, to, at)
     rest = along - passed
     if rest == link.beats and link.to is :junction(_) { return link.to }
     if rest < link.beats {
       junction = @spare_junction()
-      @cut(link.from, link.to)
-      @lay(Link { from: link.from, to: junction, beats: rest })
-      @lay(Link { from: junction, to: link.to, beats: link.beats - rest })
+      @split(link, junction, rest)
+      proof split_is_along(old @links, @links, link, junction, from, to, passed, rest)
       return junction
     }
 
@@ -228,15 +268,40 @@ fn Diagram.junction_along(edit self, from: Place, to: Place, along: Beats) -> Pl
   fail Refusal.past_the_end(passed)
 }
 
+pub spec fn is_tapped(before: [Link], after: [Link], tap: Tap) -> Bool {
+  pipe_count(before, :shower(tap.shower)) == 0
+    and links_at(after, :shower(tap.shower)) is [branch]
+    and branch.beats == tap.beats
+    and branch.to is :junction(_)
+    and is_along(after, tap.from, tap.to, branch.to, tap.along)
+    and every a: Shower, b: Shower {
+      a == tap.shower or b == tap.shower or agree_on(before, after, :shower(a), :shower(b))
+    }
+}
+
 pub fn Diagram.tap(edit self, tap: Tap) {
   claim if fails { self == old self }
+
+  // The shower's pipe leads to a junction at the given spot, and no other delay changes.
+  claim if succeeds { is_tapped(old @links, @links, tap) }
+
+  // If a junction is said to be full, it's the one at that spot.
+  claim if fails :is_full(full) {
+    @is_filled(full)
+      and (full == Place.shower(tap.shower) or is_along(@links, tap.from, tap.to, full, tap.along))
+  }
 
   shower = Place.shower(tap.shower)
   if @has_pipe(tap.shower) { fail Refusal.is_full(shower) }
 
   var changed = self
   junction = changed.junction_along(tap.from, tap.to, tap.along)
-  changed.lay(Link { from: junction, to: shower, beats: tap.beats })
+  branch = Link { from: junction, to: shower, beats: tap.beats }
+  spec opened = changed.links
+  prove pipe_count(opened, branch.to) == 0
+  proof stands_alone(opened, branch.to, branch.from)
+  changed.lay(branch)
+  proof branch_is_tapped(@links, opened, branch, tap)
   self = changed
 }
 

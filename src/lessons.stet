@@ -6,7 +6,7 @@ import ./drawing
 import ./neighbors { listed, name }
 import ./notebook { Duet, Notebook }
 import ./plumbing { Plumbing, Shower, first_shower, path_beats }
-import ./routes { are_joined, beats_between }
+import ./routes { are_joined, beats_between, is_along }
 import ./triangle { beats_to_junction }
 
 // The sum that gives the beats from `a` to the junction, written out.
@@ -53,18 +53,24 @@ type Advice =
   | tap(Sighting)
   | third_pipe(Sighting, junction: Place)  // The diagram has that junction already.
 
-// Whether the advice is about a real junction, and puts it where the building has it. A tap is
-// measured along the diagram's path, so that path has to have its true length.
+// Whether the advice is about a real junction, and puts it where the building has it.
 spec fn is_sound(given: Advice, plan: Diagram, building: Plumbing) -> Bool {
   match given {
     :start(sighting, between) => sighting.is_true_of(building)
       and plan.links.is_empty()
       and between == path_beats(building.trunk, sighting.a, sighting.b)
-    :tap(sighting) | :third_pipe(sighting, _) => sighting.is_true_of(building)
-      and are_joined(plan.links, sighting.tap.from, sighting.tap.to)
-      and beats_between(plan.links, sighting.tap.from, sighting.tap.to)
-        == path_beats(building.trunk, sighting.a, sighting.b)
+    :tap(sighting) => is_on_true_path(sighting, plan, building)
+    :third_pipe(sighting, junction) => is_on_true_path(sighting, plan, building)
+      and is_along(plan.links, sighting.tap.from, sighting.tap.to, junction, sighting.tap.along)
   }
+}
+
+// A tap is measured along the diagram's path, so that path has to have its true length.
+spec fn is_on_true_path(sighting: Sighting, plan: Diagram, building: Plumbing) -> Bool {
+  sighting.is_true_of(building)
+    and are_joined(plan.links, sighting.tap.from, sighting.tap.to)
+    and beats_between(plan.links, sighting.tap.from, sighting.tap.to)
+      == path_beats(building.trunk, sighting.a, sighting.b)
 }
 
 // Returns none unless it's plain what the junction of these three means.

@@ -52,6 +52,20 @@ pub spec fn beats_between(links: [Link], a: Place, b: Place) -> Int {
   beats_between(earlier, a, bridge.from) + bridge.beats + beats_between(earlier, bridge.to, b)
 }
 
+// Whether the place is on the route from `a` to `b`, and `along` beats from `a`.
+pub spec fn is_along(links: [Link], a: Place, b: Place, place: Place, along: Int) -> Bool {
+  are_joined(links, a, place)
+    and are_joined(links, place, b)
+    and beats_between(links, a, place) == along
+    and beats_between(links, place, b) == beats_between(links, a, b) - along
+}
+
+// Whether two places are joined in both lists or in neither, and are as far apart.
+pub spec fn agree_on(one: [Link], other: [Link], a: Place, b: Place) -> Bool {
+  are_joined(one, a, b) == are_joined(other, a, b)
+    and (not are_joined(one, a, b) or beats_between(one, a, b) == beats_between(other, a, b))
+}
+
 // The pipe to take from `a` to get to `b`, if they're two places that are joined.
 pub spec fn first_step(links: [Link], a: Place, b: Place) -> Link? {
   last = try links.last()

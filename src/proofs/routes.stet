@@ -158,16 +158,25 @@ pub proof fn has_no_new_junction(before: [Link], after: [Link]) {
   pigeonhole(junctions_of(after), place => place, junctions_of(before))
 }
 
-// If two routes leave a place by different pipes, the route between their ends is both of them.
+// If two routes leave a place by different pipes, the route between their ends is both of them. If
+// they leave by the same pipe, it's shorter than that.
 pub proof fn passes_through(links: [Link], middle: Place, a: Place, b: Place) {
   require has_no_loop(links), are_joined(links, middle, a), are_joined(links, middle, b)
-  require first_step(links, middle, a) != first_step(links, middle, b) or a == middle or b == middle
-  claim beats_between(links, a, b)
-    == beats_between(links, middle, a) + beats_between(links, middle, b)
+
+  spec both = beats_between(links, middle, a) + beats_between(links, middle, b)
+  claim if a == middle
+      or b == middle
+      or first_step(links, middle, a) != first_step(links, middle, b) {
+    beats_between(links, a, b) == both
+  } else {
+    beats_between(links, a, b) < both
+  }
+
   decreases beats_between(links, middle, a)
 
   stays_put(links, middle)
   steps_closer(links, middle, a)
+  steps_closer(links, middle, b)
   if first_step(links, middle, a) is some(step) {
     joins_its_ends(links, step)
     has_two_sides(links, step, a)
@@ -175,6 +184,14 @@ pub proof fn passes_through(links: [Link], middle: Place, a: Place, b: Place) {
     steps_closer(links, step.to, b)
     passes_through(links, step.to, a, b)
   }
+}
+
+pub proof fn is_two_way(links: [Link], a: Place, b: Place) {
+  require has_no_loop(links), are_joined(links, a, b)
+  claim beats_between(links, a, b) == beats_between(links, b, a)
+
+  stays_put(links, a)
+  passes_through(links, a, b, a)
 }
 
 // A place beyond a pipe is that pipe's length further from its near end than from its far end.
@@ -191,5 +208,26 @@ pub proof fn counts_along(links: [Link], link: Link) {
     }
   } by {
     steps_closer(links, link.from, place)
+  }
+}
+
+// Neither the order of laying nor a further pipe changes the delay between places that are joined.
+pub proof fn keeps_its_routes(few: [Link], more: [Link], a: Place, b: Place) {
+  require has_no_loop(few), has_no_loop(more), are_joined(few, a, b)
+  require every link in few { is_laid(more, link) }
+  claim are_joined(more, a, b) and beats_between(more, a, b) == beats_between(few, a, b)
+  claim first_step(more, a, b) == first_step(few, a, b)
+  decreases beats_between(few, a, b)
+
+  stays_put(few, a)
+  stays_put(more, a)
+  steps_closer(few, a, b)
+  if first_step(few, a, b) is some(step) {
+    joins_its_ends(few, step)
+    prove is_laid(more, step)
+    keeps_its_routes(few, more, step.to, b)
+    goes_on(few, step, b)
+    goes_on(more, step, b)
+    steps_closer(more, a, b)
   }
 }
