@@ -2,9 +2,12 @@
 //
 // The method in method.stet picks its own duets from the start. This has to make do with any notes,
 // and has nothing else to go on.
+part proofs/deduction
+
 import ./diagram { Diagram, Link, Place, Tap }
 import ./notebook { Duet, Notebook }
-import ./plumbing { Plumbing, Shower, ShowerCount }
+import ./plumbing { Pipe, Plumbing, Shower, ShowerCount, fork_depth, path_beats }
+import ./routes { are_joined, beats_between, first_step }
 import ./triangle { beats_to_junction, beats_together }
 
 // The largest piece of the plumbing that the notes were found to settle.
@@ -47,6 +50,10 @@ pub fn sight(notes: Notebook, a: Shower, b: Shower, shower: Shower) -> Sighting?
 
 // Finds a shower that has no pipe in the diagram yet, and three delays that say where it goes.
 pub fn next_sighting(plan: Diagram, notes: Notebook) -> Sighting? {
+  claim every building: Plumbing {
+    if notes.is_true_of(building) and result is some(seen) { seen.is_true_of(building) }
+  }
+
   for shower in 0..plan.showers {
     if plan.has_pipe(shower) { continue }
     partners = notes.partners(shower)
@@ -63,14 +70,42 @@ pub fn next_sighting(plan: Diagram, notes: Notebook) -> Sighting? {
 
 // Starts from one duet's path, and taps showers into it for as long as the notes allow.
 fn settle_from(start: Duet, notes: Notebook, showers: ShowerCount) -> Settled {
+  proved require notes.duets.has(start)
+  claim every building: Plumbing {
+    if notes.is_true_of(building) { result.known.is_true_of(building) }
+  }
+
   var plan = Diagram(showers), piece = Settled { showers: [start.a, start.b], known: notes }
   plan.lay(Link { from: :shower(start.a), to: :shower(start.b), beats: start.beats }) catch _ {
     panic("any pipe fits in an empty diagram")
   }
 
+  prove every building: Plumbing {
+    if notes.is_true_of(building) { is_true_so_far(plan, building) }
+  } by {
+    if notes.is_true_of(building) { one_pipe_is_true(plan, start, building) }
+  }
+
   while next_sighting(plan, piece.known) is some(sighting) {
+    invariant every building: Plumbing {
+      if notes.is_true_of(building) {
+        is_true_so_far(plan, building) and piece.known.is_true_of(building)
+      }
+    }
+
+    spec before = plan
     plan.tap(sighting.tap) catch _ { panic("the tap was tried on a copy") }
+    prove every building: Plumbing {
+      if notes.is_true_of(building) { is_true_so_far(plan, building) }
+    } by {
+      if notes.is_true_of(building) { tap_keeps_it_true(before, plan, sighting, building) }
+    }
+
     for a in piece.showers {
+      invariant every building: Plumbing {
+        if notes.is_true_of(building) { piece.known.is_true_of(building) }
+      }
+
       if piece.known.delay(a, sighting.shower) is not none { continue }
       beats = plan.delay(a, sighting.shower) else panic("the piece is joined up")
       piece.known.duets.push(Duet { a, b: sighting.shower, beats })
@@ -83,6 +118,11 @@ fn settle_from(start: Duet, notes: Notebook, showers: ShowerCount) -> Settled {
 }
 
 pub fn settle(notes: Notebook, showers: ShowerCount) -> Settled {
+  // What's deduced is true of every building that the notes could have come from.
+  claim every building: Plumbing {
+    if notes.is_true_of(building) { result.known.is_true_of(building) }
+  }
+
   var best = Settled { showers: [], known: notes }
   for start in notes.duets {
     if best.showers.has(start.a) and best.showers.has(start.b) { continue }
