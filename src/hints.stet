@@ -3,7 +3,7 @@ import ./answer
 import ./deduction { Settled, Sighting }
 import ./diagram { Clash, Diagram }
 import ./notebook { Duet, Notebook }
-import ./plumbing { Shower, ShowerCount }
+import ./plumbing { Plumbing, Shower, ShowerCount, path_beats }
 import ./triangle { beats_to_junction }
 
 pub type Hint =
@@ -60,6 +60,19 @@ fn next_duet(piece: Settled, showers: ShowerCount) -> (Shower, Shower)? {
 }
 
 pub fn next_move(notes: Notebook, plan: Diagram) -> Hint {
+  // A delay or a junction that a hint tells of is true.
+  claim every building: Plumbing {
+    if notes.is_true_of(building) {
+      match result {
+        :mend(Clash { heard, drawn }) =>
+          heard.beats == path_beats(building.trunk, heard.a, heard.b) and drawn != heard.beats
+        :start_with(duet) => duet.beats == path_beats(building.trunk, duet.a, duet.b)
+        :locate(sighting) => sighting.is_true_of(building)
+        :sing(_, _) | :join_up(_) | :check => true
+      }
+    }
+  }
+
   piece = deduction.settle(notes, plan.showers)
   if plan.first_clash(piece.known) is some(clash) { return :mend(clash) }
   if plan.links.is_empty() and piece.showers is [a, b, _, ..] {

@@ -3,7 +3,6 @@ import ./buildings { BuildingNumber }
 import ./diagram { Link }
 import ./layout
 import ./method
-import ./plumbing { Plumbing }
 import ./samples { ada, bo, cleo, dev, eve, notes_of, random_notes, row_house }
 
 // Does as the hints say until they say to check, and returns how many duets that took.

@@ -102,6 +102,24 @@ fn Advice.words(self) -> Text {
 pub fn locate(a: Shower, b: Shower, c: Shower, notes: Notebook, plan: Diagram) -> Text {
   require a != b, a != c, b != c
 
+  // The lesson is worked from the true delays, and its advice is sound, in any building that the
+  // notes could have come from.
+  claim before three_paths(x, y, z, xy, xz, yz) {
+    (x, y, z) == (a, b, c) and every building: Plumbing {
+      if notes.is_true_of(building) {
+        xy == path_beats(building.trunk, a, b)
+          and xz == path_beats(building.trunk, a, c)
+          and yz == path_beats(building.trunk, b, c)
+      }
+    }
+  }
+
+  claim before Advice.words(given) {
+    every building: Plumbing {
+      if notes.is_true_of(building) { is_sound(given, plan, building) }
+    }
+  }
+
   known = deduction.settle(notes, plan.showers).known
   unheard = [(a, b), (a, c), (b, c)].filter(((one, other)) => notes.delay(one, other) is none)
   (some(ab), some(ac), some(bc)) = (known.delay(a, b), known.delay(a, c), known.delay(b, c)) else {

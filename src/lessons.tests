@@ -1,5 +1,9 @@
+import random
+import ./buildings { BuildingNumber }
 import ./diagram { Tap }
 import ./game { Game }
+import ./pipe_list
+import ./plumbing { ShowerCount }
 import ./samples { ada, bo, cleo, dev, eve, notes_of, row_house }
 
 fn notes(pairs: [(Shower, Shower)]) -> Notebook { notes_of(row_house(), pairs) }
@@ -71,4 +75,24 @@ test "the walk-through has a line for each of the method's duets" {
       12 from Cleo. (8 + 18 - 12) / 2 = 7: a known junction.
       8 from Dev. (14 + 18 - 8) / 2 = 12: a new junction, 6 from Eve.
     """
+}
+
+test "the three sums that are printed lead to one real junction" (
+  number: BuildingNumber,
+  showers: ShowerCount,
+  seed: Int,
+) {
+  var rng = random.new(seed)
+  three = rng.sample(List.filled_by(showers, shower => Shower(shower)), 3)
+  [a, b, c] = three else panic("there are three")
+  building = buildings.plumbing_of(number, showers)
+  lines = locate(a, b, c, notes_of(building, [(a, b), (c, a), (b, c)]), Diagram(showers)).lines()
+  links = pipe_list.links_of(building)
+  times = three.map(shower => pipe_list.arrivals(links, shower))
+  expect links.any(
+    link => link.to >= pipe_list.first_junction and [0, 1, 2].all(at => {
+      words = lines[3 + at].words().list()
+      words[0] == name(three[at]) and words.last()?.to_int() == times[at].get(link.to)
+    })
+  )
 }
