@@ -202,6 +202,28 @@ test "a duet, the notes, a clash, a hint and locate all print the true delay" (
   expect game.reply("hint").starts_with("Your notes make it {ab} from {name(a)} to {name(b)},")
 }
 
+test "a building's pipes win, typed in any order and with any names" (
+  number: BuildingNumber,
+  showers: ShowerCount,
+  seed: Int,
+) {
+  var rng = random.new(seed), links = pipe_list.links_of(buildings.plumbing_of(number, showers))
+  var game = Session(number, showers), names = List.filled_by(links.size, at => "tee{at}")
+  rng.shuffle(edit links)
+  rng.shuffle(edit names)
+  for link in links {
+    expect game.reply("check").starts_with("Not yet:")
+    var ends = [link.from, link.to].map(end => {
+      if end < pipe_list.first_junction { name(end) } else { names[end - pipe_list.first_junction] }
+    })
+
+    rng.shuffle(edit ends)
+    _ = game.reply("pipe {ends[0]} {ends[1]} {link.beats}")
+  }
+
+  expect game.reply("check").starts_with("That's it!")
+}
+
 test "a wrong answer is told a true delay, and its own" (
   number: BuildingNumber,
   showers: ShowerCount,
