@@ -44,10 +44,7 @@ pub fn Choir.sing(edit self, a: Shower, b: Shower) -> Int {
 
   claim @truth() == old @truth() and @allowance == old @allowance
 
-  if @notebook.delay(a, b) is some(beats) {
-    proof plumbing.path_is_two_way(@hidden.trunk, a, b)
-    return beats
-  }
+  if @notebook.delay(a, b) is some(beats) { return beats }
 
   if @duets_left() == 0 { fail NoDuetsLeft { a, b } }
 

@@ -35,9 +35,7 @@ pub fn sight(notes: Notebook, a: Shower, b: Shower, shower: Shower) -> Sighting?
     if notes.is_true_of(building) and result is some(seen) { seen.is_true_of(building) }
   } by {
     triangle.counts_twice(building.trunk, a, b, shower)
-    triangle.counts_twice(building.trunk, shower, a, b)
     plumbing.path_is_two_way(building.trunk, a, shower)
-    plumbing.path_is_two_way(building.trunk, b, shower)
   }
 
   between = try notes.delay(a, b)

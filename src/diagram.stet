@@ -63,9 +63,7 @@ pub fn Diagram.links_from(self, place: Place) -> List<Link> {
   claim result == links_at(@links, place)
 
   var found = List<Link>()
-  for done, link in @links {
-    invariant found == links_at(@links[..done], place)
-
+  for link in @links {
     if link.from == place { found.push(link) }
     if link.to == place {
       found.push(Link { from: place, to: link.from, beats: link.beats })
@@ -90,9 +88,7 @@ fn junctions_in(links: [Link]) -> List<Place> {
   claim result == junctions_of(links)
 
   var found = List<Place>()
-  for done, link in links {
-    invariant found == junctions_of(links[..done])
-
+  for link in links {
     if link.from is :junction(_) { found.push_unique(link.from) }
     if link.to is :junction(_) { found.push_unique(link.to) }
   }
@@ -249,7 +245,8 @@ fn Diagram.junction_along(edit self, from: Place, to: Place, along: Beats) -> Pl
   route = @route(from, to) else fail Refusal.not_joined(from, to)
   var passed = 0
   for at, link in route {
-    invariant self == old self and passed == route[..at].sum(each => each.beats) and passed < along
+    // The spot is still ahead, and `passed` is how far along the route this pipe starts.
+    invariant passed == route[..at].sum(each => each.beats) and passed < along
 
     proof measures_along(@links, route, from, to, at)
     rest = along - passed
@@ -298,7 +295,6 @@ pub fn Diagram.tap(edit self, tap: Tap) {
   junction = changed.junction_along(tap.from, tap.to, tap.along)
   branch = Link { from: junction, to: shower, beats: tap.beats }
   spec opened = changed.links
-  prove pipe_count(opened, branch.to) == 0
   proof stands_alone(opened, branch.to, branch.from)
   changed.lay(branch)
   proof branch_is_tapped(@links, opened, branch, tap)

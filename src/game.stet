@@ -92,7 +92,6 @@ pub fn Game.judge(edit self, answer: Plumbing) -> Verdict {
   }
 
   proof plumbing.path_is_two_way(answer.trunk, a, b)
-  proof plumbing.path_is_two_way(@hidden.trunk, a, b)
   beats = @choir.sing(a, b) catch _ {
     @is_over = true
     return :lost

@@ -137,7 +137,6 @@ pub fn solve(edit choir: Choir) -> Plumbing {
     invariant choir.duets_left() >= old choir.duets_left() - most_duets(newcomer)
 
     proof from_first_shower(truth, newcomer)
-    proof more_showers_more_duets(newcomer + 1, choir.showers())
     depth = choir.sing(first_shower, newcomer)
     trunk = place(trunk, newcomer, depth, edit choir)
   }

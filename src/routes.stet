@@ -98,7 +98,6 @@ pub proof fn has_one_route(links: [Link], route: [Link], a: Place, b: Place) {
   claim route.first() == first_step(links, a, b)
   claim route.sum(link => link.beats) == beats_between(links, a, b)
 
-  stays_put(links, a)
   if route.first() is some(step) {
     has_one_route(links, route[1..], step.to, b)
     goes_on(links, step, b)

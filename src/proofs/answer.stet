@@ -129,7 +129,6 @@ proof fn starts_with_one_pipe(plan: Diagram) {
   }
 
   routes.first_step_is_listed(links, start, :shower(1))
-  prove firsts.size == 1
   trunk = firsts[0]
   prove every place: Place {
     leads_to(links, trunk, place) == (place != start and are_joined(links, start, place))
@@ -189,8 +188,6 @@ proof fn junction_forks_as_drawn(links: [Link], link: Link, left: Link, right: L
   claim forks_as_drawn(links, link, pipe)
 
   routes.counts_along(links, link)
-  routes.counts_along(links, left)
-  routes.counts_along(links, right)
   prove every a: Shower, b: Shower {
     if feeds(pipe, a) and feeds(pipe, b) {
       2 * fork_depth(pipe, a, b)
@@ -215,17 +212,8 @@ proof fn forks_give_delays(plan: Diagram, link: Link, trunk: Pipe) {
   } by {
     plumbing.path_passes_fork(trunk, a, b)
     routes.counts_along(plan.links, link)
-    routes.stays_put(plan.links, link.from)
     if b == first_shower {
       routes.passes_through(plan.links, link.from, :shower(a), link.from)
-    }
-
-    prove if feeds(trunk, a) {
-      fork_depth(trunk, a, a) == beats_between(plan.links, link.from, :shower(a))
-    }
-
-    prove if feeds(trunk, b) {
-      fork_depth(trunk, b, b) == beats_between(plan.links, link.from, :shower(b))
     }
   }
 }

@@ -45,12 +45,8 @@ proof fn longest_pairings_tie(building: Plumbing, a: Shower, b: Shower, c: Showe
   spec with_d = path_beats(trunk, a, d) + path_beats(trunk, b, c)
   claim with_c == with_d or with_b == max(with_c, with_d)
 
+  // Each pairing goes down to all four showers, so the three differ only in their forks.
   plumbing.path_passes_fork(trunk, a, b)
-  plumbing.path_passes_fork(trunk, a, c)
-  plumbing.path_passes_fork(trunk, a, d)
-  plumbing.path_passes_fork(trunk, b, c)
-  plumbing.path_passes_fork(trunk, b, d)
-  plumbing.path_passes_fork(trunk, c, d)
   forks_nest(trunk, a, b, c)
   forks_nest(trunk, a, b, d)
   forks_nest(trunk, a, c, d)
@@ -94,7 +90,6 @@ proof fn is_on_one_side(
   routes.passes_through(links, junction, :shower(a), :shower(b))
   routes.passes_through(links, junction, :shower(a), :shower(other))
   routes.passes_through(links, junction, :shower(b), :shower(other))
-  prove routes.links_at(links, junction).size <= 3
 }
 
 // A shower's pipe leads to nothing else, and the shower's routes all begin with it.
@@ -110,7 +105,6 @@ proof fn is_dead_end(plan: Diagram, branch: Link, place: Place) {
       == branch.beats + beats_between(links, branch.from, place)
   }
 
-  prove routes.is_laid(links, branch)
   routes.joins_its_ends(links, branch)
   routes.goes_on(links, branch, place)
   routes.first_step_is_listed(links, branch.to, place)
@@ -138,7 +132,6 @@ proof fn newcomer_is_true(
   triangle.counts_twice(trunk, a, b, shower)
   triangle.counts_twice(trunk, shower, a, b)
   plumbing.path_is_two_way(trunk, a, shower)
-  plumbing.path_is_two_way(trunk, b, shower)
   plumbing.path_is_two_way(trunk, a, other)
   plumbing.path_is_two_way(trunk, b, other)
   plumbing.path_passes_fork(trunk, shower, shower)
@@ -162,7 +155,6 @@ proof fn tap_keeps_it_true(before: Diagram, after: Diagram, seen: Sighting, buil
     } else if are_joined(after.links, :shower(a), :shower(b)) {
       routes.is_two_way(after.links, :shower(a), :shower(b))
       plumbing.path_is_two_way(building.trunk, a, b)
-      prove is_true_for(before, building, a, b)
       if a == seen.shower { newcomer_is_true(before, after, seen, building, b) }
       if b == seen.shower { newcomer_is_true(before, after, seen, building, a) }
     }

@@ -25,19 +25,13 @@ proof fn splits_route(links: [Link], route: [Link], a: Place, b: Place, at: Int)
   claim is_route(links, route[at..], route[at].from, b)
   claim is_route(links, route[..at + 1], a, route[at].to)
 
-  if at > 0 {
-    splits_route(links, route[1..], route[0].to, b, at - 1)
-    prove route[..at][1..] == route[1..][..at - 1]
-    prove route[..at + 1][1..] == route[1..][..at]
-  }
+  if at > 0 { splits_route(links, route[1..], route[0].to, b, at - 1) }
 }
 
 proof fn stands_alone(links: [Link], place: Place, other: Place) {
   require pipe_count(links, place) == 0
   claim are_joined(links, place, other) == (place == other)
   claim position_of(links, place, other) is none and position_of(links, other, place) is none
-
-  routes.first_step_is_listed(links, place, other)
 }
 
 // It's as if this pipe had been laid last.
@@ -49,7 +43,6 @@ proof fn moves_to_the_end(links: [Link], at: Int, link: Link, a: Place, b: Place
 
   spec rest = links.without(at)
   routes.cut_makes_no_loop(links, at)
-  prove is_laid(links, link)
   if are_joined(rest, link.from, link.to) {
     routes.keeps_its_routes(rest, links, link.from, link.to)
     routes.is_only_pipe(links, link)
@@ -57,7 +50,6 @@ proof fn moves_to_the_end(links: [Link], at: Int, link: Link, a: Place, b: Place
     is_laid_once(links, at)
   }
 
-  prove has_no_loop(rest + [link])
   if are_joined(links, a, b) { routes.keeps_its_routes(links, rest + [link], a, b) }
   if are_joined(rest + [link], a, b) { routes.keeps_its_routes(rest + [link], links, a, b) }
 }
@@ -69,12 +61,7 @@ proof fn is_laid_once(links: [Link], at: Int) {
   earlier = links[..links.size - 1]
   last = links[links.size - 1]
   if is_laid(earlier, last) { routes.joins_its_ends(earlier, last) }
-  if at < earlier.size {
-    prove links.without(at) == earlier.without(at) + [last]
-    is_laid_once(earlier, at)
-  } else {
-    prove links.without(at) == earlier
-  }
+  if at < earlier.size { is_laid_once(earlier, at) }
 }
 
 // Two pipes that meet at a new junction do the work of one that's as long as both.
@@ -98,8 +85,6 @@ proof fn halves_agree(rest: [Link], link: Link, near: Link, far: Link, a: Place,
   stands_alone(rest, near.to, link.from)
   stands_alone(rest, near.to, link.to)
   routes.stays_put(rest, near.to)
-  routes.stays_put(rest, link.from)
-  routes.stays_put(rest, link.to)
 }
 
 spec fn is_split(link: Link, near: Link, far: Link) -> Bool {
@@ -247,6 +232,5 @@ proof fn branch_is_tapped(before: [Link], opened: [Link], branch: Link, tap: Tap
       or agree_on(opened, opened + [branch], :shower(a), :shower(b))
   } by {
     stands_alone(opened, branch.to, :shower(a))
-    stands_alone(opened, branch.to, :shower(b))
   }
 }

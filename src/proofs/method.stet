@@ -27,11 +27,6 @@ spec fn most_duets(placed: Int) -> Int {
   most_duets(placed - 1) + 1 + most_partners(placed - 2)
 }
 
-proof fn more_showers_more_duets(few: Int, many: Int) {
-  require few <= many <= plumbing.max_showers
-  claim most_duets(few) <= most_duets(many)
-}
-
 // Facts about any plumbing.
 
 proof fn from_first_shower(truth: Pipe, a: Shower) {

@@ -44,7 +44,6 @@ pub proof fn has_two_sides(links: [Link], link: Link, place: Place) {
     if last == link or last == turned(link) {
       steps_closer(earlier, link.from, place)
       steps_closer(earlier, link.to, place)
-      if is_laid(earlier, link) { joins_its_ends(earlier, link) }
     } else {
       joins_its_ends(earlier, link)
       bridge = crossing(earlier, last, link.from)
@@ -69,10 +68,6 @@ pub proof fn goes_on(links: [Link], link: Link, place: Place) {
   steps_closer(links, link.from, place)
   steps_closer(links, link.to, place)
   if are_joined(links, link.from, place) { has_two_sides(links, link, place) }
-  if first_step(links, link.to, place) is some(next) and next.to == link.from {
-    is_only_pipe(links, next)
-    is_only_pipe(links, turned(link))
-  }
 }
 
 // No other pipe joins the same two places.
@@ -81,7 +76,6 @@ pub proof fn is_only_pipe(links: [Link], link: Link) {
   claim link.from != link.to and leads_to(links, link, link.to)
 
   joins_its_ends(links, link)
-  has_two_sides(links, link, link.to)
   stays_put(links, link.to)
 }
 
@@ -102,7 +96,6 @@ pub proof fn cut_joins_nothing(links: [Link], at: Int, a: Place, b: Place) {
   earlier = links[..links.size - 1]
   last = links[links.size - 1]
   if at < earlier.size {
-    prove links.without(at) == earlier.without(at) + [last]
     if are_joined(earlier.without(at), a, b) {
       cut_joins_nothing(earlier, at, a, b)
     } else {
@@ -110,8 +103,6 @@ pub proof fn cut_joins_nothing(links: [Link], at: Int, a: Place, b: Place) {
       cut_joins_nothing(earlier, at, a, bridge.from)
       cut_joins_nothing(earlier, at, bridge.to, b)
     }
-  } else {
-    prove links.without(at) == earlier
   }
 }
 
@@ -122,13 +113,10 @@ pub proof fn cut_makes_no_loop(links: [Link], at: Int) {
   earlier = links[..links.size - 1]
   last = links[links.size - 1]
   if at < earlier.size {
-    prove links.without(at) == earlier.without(at) + [last]
     cut_makes_no_loop(earlier, at)
     if are_joined(earlier.without(at), last.from, last.to) {
       cut_joins_nothing(earlier, at, last.from, last.to)
     }
-  } else {
-    prove links.without(at) == earlier
   }
 }
 
@@ -174,7 +162,6 @@ pub proof fn passes_through(links: [Link], middle: Place, a: Place, b: Place) {
 
   decreases beats_between(links, middle, a)
 
-  stays_put(links, middle)
   steps_closer(links, middle, a)
   steps_closer(links, middle, b)
   if first_step(links, middle, a) is some(step) {
@@ -189,16 +176,11 @@ pub proof fn passes_through(links: [Link], middle: Place, a: Place, b: Place) {
 pub proof fn is_two_way(links: [Link], a: Place, b: Place) {
   require has_no_loop(links), are_joined(links, a, b)
   claim beats_between(links, a, b) == beats_between(links, b, a)
-
-  stays_put(links, a)
-  passes_through(links, a, b, a)
 }
 
 // A place beyond a pipe is that pipe's length further from its near end than from its far end.
 pub proof fn counts_along(links: [Link], link: Link) {
-  claim every place: Place { beats_between(links, place, place) == 0 } by {
-    stays_put(links, place)
-  }
+  claim every place: Place { beats_between(links, place, place) == 0 }
 
   claim every place: Place {
     if leads_to(links, link, place) {
@@ -219,12 +201,10 @@ pub proof fn keeps_its_routes(few: [Link], more: [Link], a: Place, b: Place) {
   claim first_step(more, a, b) == first_step(few, a, b)
   decreases beats_between(few, a, b)
 
-  stays_put(few, a)
   stays_put(more, a)
   steps_closer(few, a, b)
   if first_step(few, a, b) is some(step) {
     joins_its_ends(few, step)
-    prove is_laid(more, step)
     keeps_its_routes(few, more, step.to, b)
     goes_on(few, step, b)
     goes_on(more, step, b)
