@@ -6,8 +6,8 @@ import ./neighbors
 import ./notebook { Duet, Notebook }
 import ./plumbing { Beats, Shower, ShowerCount }
 import ./routes {
-  agree_on, is_along, position_of, junctions_of, pipe_count, are_joined, beats_between, first_step,
-  has_no_loop, is_laid, is_route, leads_to, links_at,
+  agree_on, are_joined, beats_between, first_step, has_no_loop, is_along, is_laid, is_route,
+  junctions_of, leads_to, links_at, pipe_count, position_of,
 }
 
 pub type Place = shower(Shower) | junction(Text)
@@ -265,6 +265,8 @@ fn Diagram.junction_along(edit self, from: Place, to: Place, along: Beats) -> Pl
   fail Refusal.past_the_end(passed)
 }
 
+// Whether the shower got its one pipe, from a junction at the tap's spot, and the delays between
+// the other showers stayed as they were.
 pub spec fn is_tapped(before: [Link], after: [Link], tap: Tap) -> Bool {
   pipe_count(before, :shower(tap.shower)) == 0
     and links_at(after, :shower(tap.shower)) is [branch]
@@ -278,8 +280,6 @@ pub spec fn is_tapped(before: [Link], after: [Link], tap: Tap) -> Bool {
 
 pub fn Diagram.tap(edit self, tap: Tap) {
   claim if fails { self == old self }
-
-  // The shower's pipe leads to a junction at the given spot, and no other delay changes.
   claim if succeeds { is_tapped(old @links, @links, tap) }
 
   // If a junction is said to be full, it's the one at that spot.

@@ -88,6 +88,15 @@ pub fn Session.reply(edit self, line: Str) -> Text {
     result.starts_with("{name(a)} sings, and {name(b)} joins in {beats} beats later.")
   }
 
+  // Hints and `locate` are true if their notes are, so they get the player's own, and the diagram.
+  claim before lessons.locate(_, _, _, notes, plan) {
+    notes == (old self).game.choir.notebook and plan == (old self).plan
+  }
+
+  claim before hints.next_move(notes, plan) {
+    notes == (old self).game.choir.notebook and plan == (old self).plan
+  }
+
   // A check wins if the diagram is right, and only then.
   claim if typed returns :check {
     (Game.judge returned :right) == is_right((old self).plan, before.truth())
