@@ -12,7 +12,8 @@
 2. The right plumbing wins, whatever I call its junctions and in whatever order I draw it. No other
    plumbing does.
 3. The allowance is enough: in every building, the program's own method finds the plumbing within it.
-4. That method never peeks. It knows only what its duets tell it, and a hint knows only mine.
+4. That method never peeks. It knows only what its duets tell it, and a hint or `locate` knows only
+   mine.
 5. I never get more duets than the allowance, and never pay for a repeat or a mistyped line.
 6. When three measurements locate a junction, the junction really is there.
 

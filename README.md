@@ -40,25 +40,59 @@ The second command above is the smallest game there is. Your lines are marked wi
     You used 3 of 3 duets, just as many as Ada's own method.
 
 ## What's proved
-These hold for any plumbing of 3 to 26 showers with three pipes at each junction, unless a sum
-overflows 64 bits. The game's pipes are at most 9 beats long.
-- A duet's delay is the exact sum of the pipes on the path between its two showers.
-- A new duet costs one from the allowance, a repeat costs nothing, and the allowance is never
-  overspent.
-- The program's method always ends, within the allowance, with the hidden plumbing.
-- An answer wins if, and only if, it has the hidden plumbing's layout and lengths. The judge sees no
-  junction names. Turning your diagram into that nameless answer is only tested.
-- The sum that `locate` uses gives exactly the distance from a shower to where its paths to two
-  others part. Picking the delays that go into it is only tested.
+These hold for any plumbing of 3 to 26 showers with three pipes at each junction. They're about
+replies that are made, so they don't rule out a crash, or a sum that overflows 64 bits. The game's
+pipes are at most 9 beats long. Each starts from the command that a line was read as: reading it is
+only tested.
 
-The compiler checks that the method can't peek: it's given only the choir, whose plumbing is
-private and which can't be copied. Hints and `locate` are given only your notes and diagram.
+**Delays**
+- The reply to a duet begins with the exact sum of the pipes on the path between its two showers.
+- The duet that's held against a wrong answer has its true delay, and the answer gets it wrong.
+  Each delay that's deduced from your notes is true too, and so is the one that a hint starts from
+  or holds against your diagram. These proofs stop at the number: putting it into words is only
+  tested.
+
+**The allowance**
+- A new duet costs one, and is refused only when there's none left. A repeat is free. A check costs
+  at most one, and only for a duet that you hadn't heard. Nothing else costs anything, a line that
+  isn't a command changes nothing, and the allowance is never overspent.
+- The program's method always ends, within the allowance, with the hidden plumbing.
+
+**Your diagram**
+- It never has a loop, two pipes at a shower, four at a junction, or more junctions than the
+  building. `pipe` is refused only if it would break one of those rules.
+- A tap that's accepted puts its junction where you said, and changes no delay between other
+  showers. That a fair tap is accepted is only tested.
+- Once it joins every shower, it has no bend, stub or stray piece.
+- A check is judged right if, and only if, your diagram joins every shower and has the hidden delay
+  between each two. Names and the order of drawing play no part in that, and only the hidden layout
+  and lengths have those delays. The words that announce the verdict are only tested.
+- The game ends only by a right answer, `solve`, `quit`, or a wrong answer with no duet left. Closing
+  the input stops the program too.
+
+**No peeking**
+- Until the game ends, a reply depends only on your line, the number of showers, your drawing and
+  the duets that you've paid for. Two buildings that agree on those get the same reply, word for
+  word, whether it's a hint, `locate` or anything else.
+- The method's answer can't be asked for until the game is over.
+- The compiler checks that the method is given only the choir, whose plumbing is private and which
+  can't be copied.
+
+**Locating a junction**
+- `locate` works from the three true delays, and its sum gives exactly the distance from a shower to
+  where its paths to the two others part.
+- A tap that it advises is at that point, on a path that has its true length in your diagram, or
+  that it tells you to lay first. If it names one of your junctions, that's the one at that point.
+  The text of the lesson, and that advice is given at all, are only tested.
 
 ## What's only tested
-- Reading commands, editing and drawing diagrams, and the words and numbers that are printed.
-- That a mistyped line costs nothing, and that no line crashes the game.
-- That delays deduced from your notes are true, and that following the hints from the start wins
-  within the allowance.
+- Reading commands, passing an edit on to the diagram, `undo`, mending the gap after `cut C`, and
+  drawing diagrams.
+- The words and numbers that are printed, apart from the start of a duet's reply. Delays and
+  `locate`'s sums are compared with a plain model, in buildings of up to 26 showers.
+- That no line crashes the game.
+- That the duet which a hint suggests is a good one, that it says to check only when you're right,
+  and that following the hints from the start wins within the allowance.
 
-That a made-up building or a finished diagram reaches each shower exactly once is checked at run
-time.
+That a made-up building reaches each shower exactly once, and that a pipe ends only at this
+building's showers, are checked at run time.
