@@ -132,7 +132,6 @@ pub fn solve(edit choir: Choir) -> Plumbing {
   spec truth = (old choir).truth().trunk
   var trunk = Pipe { beats: choir.sing(first_shower, 1), end: :shower(1) }
   for newcomer in 2..choir.showers() {
-    invariant choir.truth() == old choir.truth()
     invariant joins(trunk, newcomer) and tips(trunk) == newcomer - 1 and fits(trunk, 0, truth)
     invariant choir.duets_left() >= old choir.duets_left() - most_duets(newcomer)
 

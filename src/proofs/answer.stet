@@ -211,7 +211,6 @@ proof fn forks_give_delays(plan: Diagram, link: Link, trunk: Pipe) {
     }
   } by {
     plumbing.path_passes_fork(trunk, a, b)
-    routes.counts_along(plan.links, link)
     if b == first_shower {
       routes.passes_through(plan.links, link.from, :shower(a), link.from)
     }

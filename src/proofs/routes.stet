@@ -76,7 +76,6 @@ pub proof fn is_only_pipe(links: [Link], link: Link) {
   claim link.from != link.to and leads_to(links, link, link.to)
 
   joins_its_ends(links, link)
-  stays_put(links, link.to)
 }
 
 pub proof fn is_listed(links: [Link], link: Link) {
