@@ -137,6 +137,30 @@ test "a hint says what's wrong with the diagram, or what it still lacks" {
   expect game.say(["pipe e z 3", "hint"]) == "You've heard all you need. Now join up Eve."
 }
 
+test "locate still has a delay that it worked out, after more duets" {
+  var game = Session(9, 5)
+  lesson = game.say(["c e", "b d", "b c", "b e", "c d", "locate b d e"])
+  expect lesson.starts_with("Bo to Dev is 9, Bo to Eve is 7, and Dev to Eve is 10.")
+  expect game.say(["a b", "a e", "locate b d e"]) == lesson
+}
+
+test "a hint doesn't spend a duet on a delay that the notes give" {
+  var game = Session(4, 8)
+  _ = game.say(["h g", "h d", "g d", "h b", "g b", "d e", "h e", "c f", "c b", "f b", "c e", "f e"])
+
+  // Bo and Eve leave the path from Cleo to Finn at different junctions, which gives their delay.
+  // Then Bo and Dev leave the path from Eve to Hana at different ones, which gives theirs.
+  for _ in 0..30 {
+    (_, some(move)) = game.reply("hint").cut_last(':') else panic("there are duets left")
+    expect move != " duet Dev Bo" and move != " duet Bo Dev"
+    if move == " check" { return }
+    reply = game.reply(move)
+    if reply.cut_text("To draw it:") is (_, some(edit_line)) { _ = game.reply(edit_line) }
+  }
+
+  panic("the hints lead to a check")
+}
+
 test "a hint doesn't ask for a duet when there's none left" {
   var game = five_showers()
   expect game.say(["a b", "a c", "a d", "a e", "b c", "b d", "c d", "c e", "d e", "hint"])
