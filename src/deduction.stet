@@ -26,6 +26,24 @@ pub spec fn Sighting.is_true_of(self, building: Plumbing) -> Bool {
     and @tap.beats == beats_together(building.trunk, @shower, @a, @b)
 }
 
+// Whether two triples of known delays give the one between `x` and `y`. They do if the two showers
+// leave some path at different junctions.
+spec fn follows(known: Notebook, x: Shower, y: Shower, showers: Int, building: Plumbing) -> Bool {
+  any a: Shower, b: Shower {
+    b < a < showers
+      and known.has_heard(a, b)
+      and (known.has_heard(a, x) and known.has_heard(b, x))
+      and (known.has_heard(a, y) and known.has_heard(b, y))
+      and beats_together(building.trunk, a, b, x) != beats_together(building.trunk, a, b, y)
+  }
+}
+
+spec fn misses_nothing(known: Notebook, showers: Int, building: Plumbing) -> Bool {
+  every x: Shower, y: Shower {
+    if x < y < showers and follows(known, x, y, showers, building) { known.has_heard(x, y) }
+  }
+}
+
 // Returns none unless the notes have all three delays.
 pub fn sight(notes: Notebook, a: Shower, b: Shower, shower: Shower) -> Sighting? {
   claim (result is not none)
@@ -116,9 +134,14 @@ fn settle_from(start: Duet, notes: Notebook, showers: ShowerCount) -> Settled {
 }
 
 pub fn settle(notes: Notebook, showers: ShowerCount) -> Settled {
-  // What's deduced is true of every building that the notes could have come from.
+  claim result.known.duets.starts_with(notes.duets)
+
+  // What's deduced is true of every building that the notes could have come from, and no two
+  // triples of those delays give another.
   claim every building: Plumbing {
-    if notes.is_true_of(building) { result.known.is_true_of(building) }
+    if notes.is_true_of(building) {
+      result.known.is_true_of(building) and misses_nothing(result.known, showers, building)
+    }
   }
 
   var best = Settled { showers: [], known: notes }

@@ -27,3 +27,20 @@ test "whatever was heard, all that's deduced is true" (
     expect duet.beats == building.delay(duet.a, duet.b)
   }
 }
+
+type FewShowers = Int where 3 <= it <= 9
+
+test "another duet never loses a delay that was deduced" (
+  number: BuildingNumber,
+  showers: FewShowers,
+  seed: Int,
+) {
+  var rng = random.new(seed), notes = Notebook {}, earlier = Notebook {}
+  for heard in random_notes(buildings.plumbing_of(number, showers), edit rng).duets {
+    notes.duets.push(heard)
+    known = settle(notes, showers).known
+    for duet in earlier.duets { expect known.delay(duet.a, duet.b) == duet.beats }
+
+    earlier = known
+  }
+}

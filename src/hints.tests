@@ -11,7 +11,7 @@ fn follow_hints(building: Plumbing, start: Notebook) -> Int {
   loop {
     match next_move(notes, plan) {
       :sing(a, b) => {
-        expect a != b and notes.delay(a, b) is none
+        expect a != b and deduction.settle(notes, building.showers).known.delay(a, b) is none
         notes.duets.push(Duet { a, b, beats: building.delay(a, b) })
       }
       :start_with(duet) =>
