@@ -23,8 +23,10 @@
 - Checking is free if the diagram is unfinished, or clashes with a duet that was heard. A right
   answer wins even with no duets left, and even if it was a guess.
 - Hints are free. After wasted duets, what's left of the allowance may not be enough to follow them.
-- `locate` and hints also use delays that follow from the notes. They reason from triples of
-  showers, so they can miss what only a longer chain of duets implies.
+- `locate` and hints also use delays that follow from the notes. Two showers that leave a known path
+  at different junctions give the delay between them, and that one is used in turn. A delay that was
+  deduced is never lost, and a hint never asks for it. They can miss what no such steps reach, such
+  as what follows from a ring of duets, or from a pipe being 1 to 9 beats long.
 - A diagram can't have a loop, two pipes at a shower, four at a junction, or more junctions than the
   building has, which is two fewer than its showers. A refused change leaves it as it was.
 - Laying a pipe that's there already changes its length. A typed length is 1 to 999 beats.

@@ -51,6 +51,8 @@ only tested.
   Each delay that's deduced from your notes is true too, and so is the one that a hint starts from
   or holds against your diagram. These proofs stop at the number: putting it into words is only
   tested.
+- Deduction keeps all that you've heard, and doesn't stop while two triples of known delays give
+  another.
 
 **The allowance**
 - A new duet costs one, and is refused only when there's none left. A repeat is free. A check costs

@@ -4,16 +4,15 @@
 // and has nothing else to go on.
 part proofs/deduction
 
-import ./diagram { Diagram, Link, Place, Tap }
+import ./diagram { Diagram, Place, Tap }
 import ./notebook { Duet, Notebook }
 import ./plumbing { Pipe, Plumbing, Shower, ShowerCount, fork_depth, path_beats }
-import ./routes { are_joined, beats_between, first_step }
 import ./triangle { beats_to_junction, beats_together }
 
-// The largest piece of the plumbing that the notes were found to settle.
+// What the notes were found to settle.
 pub data Settled {
-  showers: List<Shower>,
-  known: Notebook,  // The duets that were heard, and then the other delays within the piece.
+  showers: List<Shower>,  // The largest piece that was found to have all its delays known.
+  known: Notebook,        // The duets that were heard, and then every delay that was deduced.
 }
 
 // Three showers, and the tap that would join `shower` to the path between the two others.
@@ -84,50 +83,109 @@ pub fn next_sighting(plan: Diagram, notes: Notebook) -> Sighting? {
   none
 }
 
-// Starts from one duet's path, and taps showers into it for as long as the notes allow.
-fn settle_from(start: Duet, notes: Notebook, showers: ShowerCount) -> Settled {
-  proved require notes.duets.has(start)
+// Looks for a path, from `a` to `b`, that `x` and `y` leave at different junctions. Of the two ways
+// to pair them with its ends, the longer takes just as long as that path and their own together.
+fn implied_delay(known: Notebook, x: Shower, y: Shower, showers: ShowerCount) -> Int? {
   claim every building: Plumbing {
-    if notes.is_true_of(building) { result.known.is_true_of(building) }
+    if known.is_true_of(building) {
+      match result {
+        some(beats) => beats == path_beats(building.trunk, x, y)
+        none => not follows(known, x, y, showers, building)
+      }
+    }
   }
 
-  var plan = Diagram(showers), piece = Settled { showers: [start.a, start.b], known: notes }
-  plan.lay(Link { from: :shower(start.a), to: :shower(start.b), beats: start.beats }) catch _ {
-    panic("any pipe fits in an empty diagram")
+  proof sums_place_junctions(x)
+  proof sums_place_junctions(y)
+  for a in 0..showers {
+    (some(a_x), some(a_y)) = (known.delay(a, x), known.delay(a, y)) else continue
+    for b in 0..a {
+      (some(b_x), some(b_y)) = (known.delay(b, x), known.delay(b, y)) else continue
+      if a_x + b_y != a_y + b_x and known.delay(a, b) is some(between) {
+        prove every building: Plumbing {
+          if known.is_true_of(building) {
+            path_beats(building.trunk, x, y) == max(a_x + b_y, a_y + b_x) - between
+          }
+        } by {
+          longest_pairings_tie(building, a, b, x, y)
+        }
+
+        return max(a_x + b_y, a_y + b_x) - between
+      }
+    }
   }
 
-  prove every building: Plumbing {
-    if notes.is_true_of(building) { is_true_so_far(plan, building) }
-  } by {
-    if notes.is_true_of(building) { one_pipe_is_true(plan, start, building) }
+  none
+}
+
+// The delays that follow straight from those that are known, and aren't among them yet.
+fn new_delays(known: Notebook, showers: ShowerCount) -> List<Duet> {
+  claim every building: Plumbing {
+    if known.is_true_of(building) {
+      every duet in result { duet.beats == path_beats(building.trunk, duet.a, duet.b) }
+    }
   }
 
-  while next_sighting(plan, piece.known) is some(sighting) {
+  claim every building: Plumbing {
+    if known.is_true_of(building) and result.is_empty() { misses_nothing(known, showers, building) }
+  }
+
+  var found = List<Duet>()
+  for b in 0..showers {
+    invariant every building: Plumbing, x: Shower, y: Shower {
+      if known.is_true_of(building) and found.is_empty() and x < y < b {
+        known.has_heard(x, y) or not follows(known, x, y, showers, building)
+      }
+    }
+
+    for a in 0..b {
+      invariant every building: Plumbing, x: Shower, y: Shower {
+        if known.is_true_of(building)
+            and found.is_empty()
+            and x < y
+            and (y < b or (y == b and x < a)) {
+          known.has_heard(x, y) or not follows(known, x, y, showers, building)
+        }
+      }
+
+      if known.delay(a, b) is none and implied_delay(known, a, b, showers) is some(beats) {
+        found.push(Duet { a, b, beats })
+      }
+    }
+  }
+
+  found
+}
+
+// The duets that were heard, and then each delay that follows from them.
+fn deduce(notes: Notebook, showers: ShowerCount) -> Notebook {
+  claim result.duets.starts_with(notes.duets)
+  claim every building: Plumbing {
+    if notes.is_true_of(building) {
+      result.is_true_of(building) and misses_nothing(result, showers, building)
+    }
+  }
+
+  var known = notes
+  loop {
+    invariant known.duets.starts_with(notes.duets)
     invariant every building: Plumbing {
-      if notes.is_true_of(building) {
-        is_true_so_far(plan, building) and piece.known.is_true_of(building)
-      }
+      if notes.is_true_of(building) { known.is_true_of(building) }
     }
 
-    spec before = plan
-    plan.tap(sighting.tap) catch _ { panic("the tap was tried on a copy") }
-    prove every building: Plumbing {
-      if notes.is_true_of(building) { is_true_so_far(plan, building) }
-    } by {
-      if notes.is_true_of(building) { tap_keeps_it_true(before, plan, sighting, building) }
+    found = new_delays(known, showers)
+    if found.is_empty() { return known }
+    known.duets.append(found)
+  }
+}
+
+// Starts from one duet, and adds each shower whose delays to all those before it are known.
+fn piece_from(start: Duet, known: Notebook, showers: ShowerCount) -> List<Shower> {
+  var piece: List<Shower> = [start.a, start.b]
+  for shower in 0..showers {
+    if not piece.has(shower) and piece.all(other => known.delay(other, shower) is not none) {
+      piece.push(shower)
     }
-
-    for a in piece.showers {
-      invariant every building: Plumbing {
-        if notes.is_true_of(building) { piece.known.is_true_of(building) }
-      }
-
-      if piece.known.delay(a, sighting.shower) is not none { continue }
-      beats = plan.delay(a, sighting.shower) else panic("the piece is joined up")
-      piece.known.duets.push(Duet { a, b: sighting.shower, beats })
-    }
-
-    piece.showers.push(sighting.shower)
   }
 
   piece
@@ -144,12 +202,13 @@ pub fn settle(notes: Notebook, showers: ShowerCount) -> Settled {
     }
   }
 
-  var best = Settled { showers: [], known: notes }
+  known = deduce(notes, showers)
+  var best = List<Shower>()
   for start in notes.duets {
-    if best.showers.has(start.a) and best.showers.has(start.b) { continue }
-    piece = settle_from(start, notes, showers)
-    if piece.showers.size > best.showers.size { best = piece }
+    if best.has(start.a) and best.has(start.b) { continue }
+    piece = piece_from(start, known, showers)
+    if piece.size > best.size { best = piece }
   }
 
-  best
+  Settled { showers: best, known }
 }

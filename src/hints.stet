@@ -29,16 +29,11 @@ fn partners_within(piece: Settled, shower: Shower) -> List<Shower> {
 // Picks who should sing with a shower that isn't in the settled piece yet.
 fn next_partner(piece: Settled, newcomer: Shower) -> Shower {
   known = piece.known
-  partners = partners_within(piece, newcomer)
-  anchor = partners.first() else return piece.showers[0]
+  anchor = partners_within(piece, newcomer).first() else return piece.showers[0]
 
-  // Each duet so far led to a known junction. These showers are down the same pipe as the newcomer.
-  candidates = piece.showers.filter(shower => {
-    shower != anchor
-      and partners[1..].all(
-        other => fork(known, anchor, other, shower) == fork(known, anchor, other, newcomer)
-      )
-  })
+  // Each duet so far led to a known junction. These showers are down the same pipe as the newcomer,
+  // since its delay to any other could be deduced.
+  candidates = piece.showers.filter(shower => known.delay(shower, newcomer) is none)
 
   // The best partner leaves the fewest of them to try, if its duet leads to a known junction too.
   candidates.min_by(partner => {
@@ -51,7 +46,7 @@ fn next_partner(piece: Settled, newcomer: Shower) -> Shower {
 fn next_duet(piece: Settled, showers: ShowerCount) -> (Shower, Shower)? {
   if piece.showers.is_empty() { return (0, 1) }
 
-  // Go on with whoever has sung the most with the piece.
+  // Go on with whoever has the most known delays to the piece.
   outside = List
     .filled_by(showers, shower => Shower(shower))
     .filter(shower => not piece.showers.has(shower))
