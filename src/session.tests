@@ -168,6 +168,12 @@ test "a hint doesn't ask for a duet when there's none left" {
   expect game.say(all_but_eve + ["hint"]).ends_with("there's none left. Draw your best guess.")
 }
 
+test "the worked example doesn't give this building's neighbors a false delay" {
+  var game = Session(1, 26)
+  expect game.reply("x y").starts_with("Xia sings, and Yara joins in 42 beats later.")
+  expect not game.reply("locate").contains("Xia to Yara is 8")
+}
+
 test "giving up shows the plumbing and ends the game, however many duets were spent" {
   var game = five_showers()
   expect game.say(["c d", "c e", "d e", "solve"]).ends_with("""
