@@ -232,6 +232,24 @@ test "a duet, the notes, a clash, a hint and locate all print the true delay" (
   expect game.reply("hint").starts_with("Your notes make it {ab} from {name(a)} to {name(b)},")
 }
 
+test "whenever a reply says how long it is from one neighbor to another, that's true" {
+  showers = each(3..=26)
+  hidden = buildings.plumbing_of(1, showers)
+  var game = Session(1, showers), said = 0
+  for line in ["help", "locate", "a b", "a c", "b c", "locate c a b", "hint", "solve"] {
+    words = game.reply(line).words().map(word => "{word.trim_suffix(",").trim_suffix(".")}")
+    for at in 0..words.size {
+      [from, "to", to, "is", beats, ..] = words[at..] else continue
+      if neighbors.find(from, showers) is some(a) and neighbors.find(to, showers) is some(b) {
+        expect beats == "{true_delay(hidden, a, b)}"
+        said += 1
+      }
+    }
+  }
+
+  expect said >= 3
+}
+
 test "a building's pipes win, typed in any order and with any names" (
   number: BuildingNumber,
   showers: ShowerCount,
