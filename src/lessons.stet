@@ -1,8 +1,7 @@
 // Shows how three measurements locate a junction. It knows only the player's notes and diagram.
 import unicode
 import ./deduction { Sighting, sight }
-import ./diagram { Diagram, Link, Place }
-import ./drawing
+import ./diagram { Diagram, Place }
 import ./neighbors { listed, name }
 import ./notebook { Duet, Notebook }
 import ./plumbing { Plumbing, Shower, first_shower, path_beats }
@@ -14,30 +13,30 @@ fn working(to_b: Int, to_c: Int, between: Int) -> Text {
   "({to_b} + {to_c} - {between}) / 2 = {beats_to_junction(to_b, to_c, between)}"
 }
 
-fn three_paths(a: Shower, b: Shower, c: Shower, ab: Int, ac: Int, bc: Int) -> Text {
-  var sums = List<List<Text>>(), star = Diagram(plumbing.max_showers)
-  for (shower, one, other, between) in [(a, ab, ac, bc), (b, ab, bc, ac), (c, ac, bc, ab)] {
-    sums.push(["  {name(shower)}", working(one, other, between)])
-    beats = beats_to_junction(one, other, between)
-    star.lay(Link { from: :junction("?"), to: :shower(shower), beats }) catch _ {
-      panic("three different showers fit on one junction")
-    }
-  }
+// The lesson for three singers, given their names and the delays between them.
+fn three_paths(a: Str, b: Str, c: Str, ab: Int, ac: Int, bc: Int) -> Text {
+  sums: List<List<Text>> = [
+    ["  {a}", working(ab, ac, bc)],
+    ["  {b}", working(ab, bc, ac)],
+    ["  {c}", working(ac, bc, ab)],
+  ]
 
+  stem = "{a} ─{beats_to_junction(ab, ac, bc)}─ "
   """
-    {name(a)} to {name(b)} is {ab}, {name(a)} to {name(c)} is {ac}, and {name(b)} to {name(c)} is {bc}.
+    {a} to {b} is {ab}, {a} to {c} is {ac}, and {b} to {c} is {bc}.
     Those paths meet at one junction. Add a shower's two delays and take away the
     third, and what's left is its way to the junction, counted twice:
     {unicode.format_table(sums, [])}
-    {drawing.draw(star)}
+      {stem}? ─{beats_to_junction(ab, bc, ac)}─ {b}
+      {" ".repeat(stem.char_count())}└──{beats_to_junction(ac, bc, ab)}─ {c}
     """
 }
 
-// A worked example, which gives away nothing about the player's building.
+// A worked example. Its singers live in no building, so it says nothing about the player's.
 pub fn example() -> Text {
   """
     Say that three neighbors across the street have sung their duets.
-    {three_paths(23, 24, 25, 8, 9, 7)}
+    {three_paths("Milo", "Nell", "Omar", 8, 9, 7)}
     Other pipes may branch off along the way. Try it here: locate Ada Bo Cleo
     """
 }
@@ -105,7 +104,7 @@ pub fn locate(a: Shower, b: Shower, c: Shower, notes: Notebook, plan: Diagram) -
   // The lesson is worked from the true delays, and its advice is sound, in any building that the
   // notes could have come from.
   claim before three_paths(x, y, z, xy, xz, yz) {
-    (x, y, z) == (a, b, c) and every building: Plumbing {
+    x == name(a) and y == name(b) and z == name(c) and every building: Plumbing {
       if notes.is_true_of(building) {
         xy == path_beats(building.trunk, a, b)
           and xz == path_beats(building.trunk, a, c)
@@ -127,7 +126,7 @@ pub fn locate(a: Shower, b: Shower, c: Shower, notes: Notebook, plan: Diagram) -
     return "That takes three delays, and you haven't heard {paths(missing)}."
   }
 
-  var text = three_paths(a, b, c, ab, ac, bc)
+  var text = three_paths(name(a), name(b), name(c), ab, ac, bc)
   if not unheard.is_empty() {
     text.add("\nYour other duets gave the delay for {paths(unheard)}.")
   }

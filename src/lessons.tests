@@ -1,6 +1,6 @@
 import random
 import ./buildings { BuildingNumber }
-import ./diagram { Tap }
+import ./diagram { Link, Tap }
 import ./game { Game }
 import ./pipe_list
 import ./plumbing { ShowerCount }
@@ -28,6 +28,11 @@ test "three delays locate a junction" {
               └──5─ Cleo
     To draw it: pipe Ada Bo 5, and then tap Cleo Ada Bo 3 5
     """
+}
+
+test "the junction is drawn with the showers in the order that they were asked for" {
+  expect locate(cleo, ada, bo, notes([(ada, bo), (cleo, ada), (bo, cleo)]), first_three())
+    .ends_with("\n  Cleo ─5─ ? ─3─ Ada\n           └──2─ Bo")
 }
 
 test "a delay that wasn't heard isn't given away" {
@@ -59,7 +64,7 @@ test "a delay that follows from the others will do" {
   expect text.ends_with("Your other duets gave the delay for Bo to Dev.")
 }
 
-expect example().contains("Xia ─5─ ? ─3─ Yara")
+expect example().contains("Milo ─5─ ? ─3─ Nell")
 
 test "the walk-through has a line for each of the method's duets" {
   var game = Game(row_house())
