@@ -28,3 +28,16 @@ test "locating takes three different neighbors" {
     ..,
   }
 }
+
+// The line that's shown to a player who types this word and gets the rest wrong.
+fn example_for(word: Str, showers: ShowerCount) -> Text {
+  _ = parse("{word} ? ? ? ? ? ?", showers) catch mistake {
+    return mistake.message.strip_prefix("Write it like this: ") else panic("it has an example")
+  }
+
+  panic("no command has six operands")
+}
+
+test "the pipe that's given as an example leads to a junction, even where Xia lives" {
+  expect parse(example_for("pipe", 24), 24) is :change(:lay(Link { to: :junction(_), .. }))
+}
