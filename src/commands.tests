@@ -41,3 +41,17 @@ fn example_for(word: Str, showers: ShowerCount) -> Text {
 test "the pipe that's given as an example leads to a junction, even where Xia lives" {
   expect parse(example_for("pipe", 24), 24) is :change(:lay(Link { to: :junction(_), .. }))
 }
+
+test "each example in the help or a usage line is a command, and the same one in every building" {
+  showers = each(3..=26)
+  listed = help.lines().filter(line => line.starts_with("  ") and not line.starts_with("   "))
+  expect listed.size == 12
+  for line in listed {
+    example = line.trim().cut_text("  ").0
+    expect parse(example, showers) == parse(example, 3)
+  }
+
+  for word in ["duet", "locate", "pipe", "tap", "cut"] {
+    expect parse(example_for(word, showers), showers) == parse(example_for(word, 3), 3)
+  }
+}
