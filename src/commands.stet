@@ -29,12 +29,12 @@ pub const help = """
                    "locate" by itself shows an example.
     hint           Ask Ada what she'd do next. She knows only what you've heard.
   Draw
-    pipe A x 3     Lay a pipe of 3 beats from A to a junction that you call x.
+    pipe A j1 3    Lay a pipe of 3 beats from A to a junction that you call j1.
                    Either end can be a shower or a junction.
     tap C A B 5 2  Make a junction on the path from A to B, 5 beats from A,
                    and lay a pipe of 2 beats from there to C. Pipes can be long
                    for now, since later taps will split them.
-    cut A x        Take out a pipe. "cut C" takes out C, and mends the gap.
+    cut A j1       Take out a pipe. "cut C" takes out C, and mends the gap.
     undo           Take back your last change.
     diagram        Show what you've drawn.
   Finish
@@ -107,7 +107,7 @@ pub fn parse(line: Str, showers: ShowerCount) -> Command {
       to: parse_place(to, showers),
       beats: parse_beats(beats),
     }))
-    ["pipe", ..] => fail usage("pipe Ada x 3")
+    ["pipe", ..] => fail usage("pipe Ada j1 3")
     ["tap", shower, from, to, along, beats] => :change(:tap(Tap {
       shower: parse_shower(shower, showers),
       from: parse_place(from, showers),
@@ -118,7 +118,7 @@ pub fn parse(line: Str, showers: ShowerCount) -> Command {
     ["tap", ..] => fail usage("tap Cleo Ada Bo 5 2")
     ["cut", a, b] => :change(:cut(parse_place(a, showers), parse_place(b, showers)))
     ["cut", shower] => :change(:unhook(parse_shower(shower, showers)))
-    ["cut", ..] => fail usage("cut Ada x")
+    ["cut", ..] => fail usage("cut Ada j1")
     ["undo"] => :undo
     ["diagram"] => :diagram
     ["check"] => :check
