@@ -55,9 +55,11 @@ only tested.
   another.
 
 **The allowance**
-- A new duet costs one, and is refused only when there's none left. A repeat is free. A check costs
-  at most one, and only for a duet that you hadn't heard. Nothing else costs anything, a line that
-  isn't a command changes nothing, and the allowance is never overspent.
+- A new duet costs one, and is refused only when there's none left. A repeat is free.
+- A check is free if it's right. It's free too, and the game goes on, if your diagram is unfinished
+  or goes against a duet that you've heard. Any other costs one, or the game if there's none left.
+- Nothing else costs anything, a line that isn't a command changes nothing, and the allowance is
+  never overspent.
 - The program's method always ends, within the allowance, with the hidden plumbing.
 
 **Your diagram**

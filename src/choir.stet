@@ -12,6 +12,7 @@ pub unique type Choir {
 }
   claim @notebook.duets.size <= @allowance
   claim @notebook.is_true_of(@hidden)
+  claim every duet in @notebook.duets { duet.a < @hidden.showers and duet.b < @hidden.showers }
 
 // The duet that couldn't be sung.
 pub data NoDuetsLeft { a: Shower, b: Shower }

@@ -13,7 +13,9 @@ import ./hints
 import ./layout
 import ./lessons
 import ./neighbors { initial, name }
+import ./notebook { Notebook }
 import ./plumbing { Plumbing, Shower, ShowerCount, path_beats }
+import ./routes
 import ./wording
 
 pub type Session {
@@ -29,6 +31,28 @@ pub type Session {
 // length. That leaves no choice of layout, and says nothing of names or of the order of drawing.
 spec fn is_right(plan: Diagram, building: Plumbing) -> Bool {
   answer.is_finished(plan) and answer.has_delays_of(plan, building)
+}
+
+// Whether the diagram is finished, and has the delay of each duet that was heard.
+spec fn fits_the_notes(plan: Diagram, notes: Notebook) -> Bool {
+  answer.is_finished(plan) and every duet in notes.duets {
+    routes.beats_between(plan.links, :shower(duet.a), :shower(duet.b)) == duet.beats
+  }
+}
+
+// A check is free, and the game goes on, if the player could tell that it would fail. Any other
+// wrong answer costs a duet, or else the game.
+spec fn is_fair_check(before: Session, after: Session) -> Bool {
+  choir = before.game.choir
+  if not fits_the_notes(before.plan, choir.notebook) {
+    return not after.game.is_over and after.game.choir.notebook == choir.notebook
+  }
+
+  if is_right(before.plan, choir.truth()) or choir.duets_left() == 0 {
+    return after.game.is_over and after.game.choir.notebook == choir.notebook
+  }
+
+  not after.game.is_over and after.game.choir.duets_left() == choir.duets_left() - 1
 }
 
 pub fn Session.new(number: BuildingNumber, showers: ShowerCount) -> Session {
@@ -114,6 +138,8 @@ pub fn Session.reply(edit self, line: Str) -> Text {
       else => not @is_over()
     }
   }
+
+  claim if typed returns :check and not old @is_over() { is_fair_check(old self, self) }
 
   command = commands.parse(line, @game.showers()) catch mistake { return mistake.message }
   match command {
@@ -213,6 +239,7 @@ fn Session.diagram(self) -> Text {
 
 fn Session.check(edit self) -> Text {
   claim (Game.judge returned :right) == is_right(@plan, @game.choir.truth())
+  claim if not old @is_over() { is_fair_check(old self, self) }
 
   drawn = answer.plumbing_of(@plan) catch unfinished {
     missing = neighbors.names_of(unfinished.left_out)

@@ -97,6 +97,15 @@ test "with no duets left, a wrong diagram loses and the plumbing is shown" {
   expect game.is_over()
 }
 
+test "with no duets left, an unfinished diagram or one that clashes can still be put right" {
+  var game = five_showers()
+  _ = game.say(["a b", "a c", "a d", "a e", "b c", "b d", "c d", "c e", "d e"])
+  expect game.say(all_but_eve + ["check"]).starts_with("Not yet:") and not game.is_over()
+  expect game.say(["tap e b a 5 4", "check"]).starts_with("Your diagram makes it")
+  expect not game.is_over()
+  expect game.say(["undo", "tap e b a 5 3", "check"]).starts_with("That's it!")
+}
+
 test "a hint doesn't depend on pipes that haven't been heard" {
   var one = Session(each(1..20), 5), other = Session(20, 5)
   expect one.reply("hint") == other.reply("hint")
