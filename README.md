@@ -80,7 +80,7 @@ only tested.
   word, whether it's a hint, `locate` or anything else.
 - The method's answer can't be asked for until the game is over.
 - The compiler checks that the method is given only the choir, whose plumbing is private and which
-  can't be copied.
+  can't be copied, and that the building's number is turned into plumbing only to start the game.
 
 **Locating a junction**
 - `locate` works from the three true delays, and its sum gives exactly the distance from a shower to

@@ -5,6 +5,9 @@ import ./buildings { BuildingNumber }
 import ./plumbing { ShowerCount }
 import ./session { Session }
 
+// The building's number would give the plumbing away, so it's used only to set the game up.
+claim never uses buildings.plumbing_of except [Session.new]
+
 // Work out a building's hidden plumbing from how long a sung note takes between its showers.
 data Options {
   showers: ShowerCount = 7,   // how many showers the building has

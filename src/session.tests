@@ -106,6 +106,14 @@ test "with no duets left, an unfinished diagram or one that clashes can still be
   expect game.say(["undo", "tap e b a 5 3", "check"]).starts_with("That's it!")
 }
 
+test "the welcome is the same in every building of a size, apart from its number" (
+  number: BuildingNumber,
+  showers: ShowerCount,
+) {
+  expect Session(number, showers).welcome()
+    == Session(0, showers).welcome().replace("building 0", "building {number}")
+}
+
 test "a hint doesn't depend on pipes that haven't been heard" {
   var one = Session(each(1..20), 5), other = Session(20, 5)
   expect one.reply("hint") == other.reply("hint")
