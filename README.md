@@ -71,6 +71,7 @@ only tested.
 - A check is judged right if, and only if, your diagram joins every shower and has the hidden delay
   between each two. Names and the order of drawing play no part in that, and only the hidden layout
   and lengths have those delays. The words that announce the verdict are only tested.
+- A hint says to check only when your diagram is right. Its words are only tested.
 - The game ends only by a right answer, `solve`, `quit`, or a wrong answer with no duet left. Closing
   the input stops the program too.
 
@@ -95,8 +96,9 @@ only tested.
 - The words and numbers that are printed, apart from the start of a duet's reply. Delays and
   `locate`'s sums are compared with a plain model, in buildings of up to 26 showers.
 - That no line crashes the game.
-- That the duet which a hint suggests is a good one, that it says to check only when you're right,
-  and that following the hints from the start wins within the allowance.
+- That the duet which a hint suggests is a good one, and that following the hints from the start
+  wins within the allowance.
+- That another duet never loses a delay that was deduced.
 
 That a made-up building reaches each shower exactly once, and that a pipe ends only at this
 building's showers, are checked at run time.

@@ -179,8 +179,17 @@ fn deduce(notes: Notebook, showers: ShowerCount) -> Notebook {
   }
 }
 
+pub spec fn knows_every_pair(known: Notebook, piece: [Shower]) -> Bool {
+  every a in piece {
+    every b in piece { a == b or known.has_heard(a, b) }
+  }
+}
+
 // Starts from one duet, and adds each shower whose delays to all those before it are known.
 fn piece_from(start: Duet, known: Notebook, showers: ShowerCount) -> List<Shower> {
+  proved require known.duets.has(start)
+  claim knows_every_pair(known, result)
+
   var piece: List<Shower> = [start.a, start.b]
   for shower in 0..showers {
     if not piece.has(shower) and piece.all(other => known.delay(other, shower) is not none) {
@@ -193,6 +202,7 @@ fn piece_from(start: Duet, known: Notebook, showers: ShowerCount) -> List<Shower
 
 pub fn settle(notes: Notebook, showers: ShowerCount) -> Settled {
   claim result.known.duets.starts_with(notes.duets)
+  claim knows_every_pair(result.known, result.showers)
 
   // What's deduced is true of every building that the notes could have come from, and no two
   // triples of those delays give another.

@@ -334,7 +334,17 @@ pub fn Diagram.apply(edit self, change: Edit) {
 // A duet that came out differently from how the diagram has it.
 pub data Clash { heard: Duet, drawn: Int }
 
+// Whether the diagram has the delay of each duet whose showers it joins.
+pub spec fn Diagram.agrees_with(self, notes: Notebook) -> Bool {
+  every duet in notes.duets {
+    not are_joined(@links, :shower(duet.a), :shower(duet.b))
+      or beats_between(@links, :shower(duet.a), :shower(duet.b)) == duet.beats
+  }
+}
+
 pub fn Diagram.first_clash(self, notes: Notebook) -> Clash? {
+  claim (result is none) == @agrees_with(notes)
+
   for heard in notes.duets {
     if @delay(heard.a, heard.b) is some(drawn) and drawn != heard.beats {
       return Clash { heard, drawn }

@@ -1,9 +1,12 @@
 // Suggests the player's next move, from their notes and diagram alone.
+part proofs/hints
+
 import ./answer
 import ./deduction { Settled, Sighting }
 import ./diagram { Clash, Diagram }
 import ./notebook { Duet, Notebook }
 import ./plumbing { Plumbing, Shower, ShowerCount, path_beats }
+import ./routes
 import ./triangle { beats_to_junction }
 
 pub type Hint =
@@ -44,6 +47,12 @@ fn next_partner(piece: Settled, newcomer: Shower) -> Shower {
 
 // Returns none if the whole building is settled.
 fn next_duet(piece: Settled, showers: ShowerCount) -> (Shower, Shower)? {
+  claim if result is none {
+    every shower: Shower {
+      if shower < showers { piece.showers.has(shower) }
+    }
+  }
+
   if piece.showers.is_empty() { return (0, 1) }
 
   // Go on with whoever has the most known delays to the piece.
@@ -68,6 +77,13 @@ pub fn next_move(notes: Notebook, plan: Diagram) -> Hint {
     }
   }
 
+  // It says to check only if that will win.
+  claim every building: Plumbing {
+    if notes.is_true_of(building) and result is :check {
+      answer.is_finished(plan) and answer.has_delays_of(plan, building)
+    }
+  }
+
   piece = deduction.settle(notes, plan.showers)
   if plan.first_clash(piece.known) is some(clash) { return :mend(clash) }
   if plan.links.is_empty() and piece.showers is [a, b, _, ..] {
@@ -82,5 +98,13 @@ pub fn next_move(notes: Notebook, plan: Diagram) -> Hint {
   if next_duet(piece, plan.showers) is some((a, b)) { return :sing(a, b) }
 
   missing = answer.left_out(plan)
+  prove every building: Plumbing {
+    if notes.is_true_of(building) and missing.is_empty() { answer.has_delays_of(plan, building) }
+  } by {
+    if notes.is_true_of(building) and missing.is_empty() {
+      has_every_delay(plan, piece.known, building)
+    }
+  }
+
   if missing.is_empty() { :check } else { :join_up(missing) }
 }
