@@ -95,6 +95,7 @@ fn implied_delay(known: Notebook, x: Shower, y: Shower, showers: ShowerCount) ->
     }
   }
 
+  // So comparing the two pairings compares the junctions where `x` and `y` leave the path.
   proof sums_place_junctions(x)
   proof sums_place_junctions(y)
   for a in 0..showers {
@@ -132,12 +133,6 @@ fn new_delays(known: Notebook, showers: ShowerCount) -> List<Duet> {
 
   var found = List<Duet>()
   for b in 0..showers {
-    invariant every building: Plumbing, x: Shower, y: Shower {
-      if known.is_true_of(building) and found.is_empty() and x < y < b {
-        known.has_heard(x, y) or not follows(known, x, y, showers, building)
-      }
-    }
-
     for a in 0..b {
       invariant every building: Plumbing, x: Shower, y: Shower {
         if known.is_true_of(building)
@@ -168,11 +163,6 @@ fn deduce(notes: Notebook, showers: ShowerCount) -> Notebook {
 
   var known = notes
   loop {
-    invariant known.duets.starts_with(notes.duets)
-    invariant every building: Plumbing {
-      if notes.is_true_of(building) { known.is_true_of(building) }
-    }
-
     found = new_delays(known, showers)
     if found.is_empty() { return known }
     known.duets.append(found)

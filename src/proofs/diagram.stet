@@ -82,7 +82,6 @@ proof fn halves_agree(rest: [Link], link: Link, near: Link, far: Link, a: Place,
 
   stands_alone(rest, near.to, a)
   stands_alone(rest, near.to, b)
-  stands_alone(rest, near.to, link.to)
   routes.stays_put(rest, near.to)
 }
 
