@@ -6,6 +6,12 @@
   would need a duet for every pair of showers.
 - It doesn't say whether a wrong answer ends the game. Here it costs a duet, so that guesses aren't
   free, and it ends the game only when there's no duet left to pay with.
+- It doesn't say how much a wrong answer may learn. Here it hears the first pair that it gets wrong,
+  in the order Ada-Bo, Ada-Cleo, Bo-Cleo, Ada-Dev and so on. A player who knows that also learns that
+  every earlier pair is right, so a check can tell more than a duet does, for the same price. A
+  wrong pair picked at random would tell less, and a bare "no" would tell least.
+- Should the building's number stay secret until the end? The welcome shows it, so a second run with
+  that number and `solve` gives the answer away.
 
 ## What must always hold
 1. Every delay that I'm told is the exact sum of the pipes on the only path between the two showers.
@@ -26,9 +32,11 @@
 - `locate` and hints also use delays that follow from the notes. Two showers that leave a known path
   at different junctions give the delay between them, and that one is used in turn. A delay that was
   deduced is never lost, and a hint never asks for it. They can miss what no such steps reach, such
-  as what follows from a ring of duets, or from a pipe being 1 to 9 beats long.
+  as what follows only from a pipe being 1 to 9 beats long.
 - A diagram can't have a loop, two pipes at a shower, four at a junction, or more junctions than the
   building has, which is two fewer than its showers. A refused change leaves it as it was.
+- The examples that the game shows suit every building. The worked one is about people who live in
+  none, and the junction in the help is nobody's initial.
 - Laying a pipe that's there already changes its length. A typed length is 1 to 999 beats.
 - Case is ignored. A junction's name is ASCII letters and digits, begins with a letter, and isn't
   the name or initial of a neighbor in this building.

@@ -79,6 +79,8 @@ only tested.
 - Until the game ends, a reply depends only on your line, the number of showers, your drawing and
   the duets that you've paid for. Two buildings that agree on those get the same reply, word for
   word, whether it's a hint, `locate` or anything else.
+- That counts the duet which a wrong answer pays for. Which duet that is does depend on the hidden
+  pipes, and no proof limits what the choice gives away.
 - The method's answer can't be asked for until the game is over.
 - The compiler checks that the method is given only the choir, whose plumbing is private and which
   can't be copied, and that the building's number is turned into plumbing only to start the game.
