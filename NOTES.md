@@ -1,17 +1,8 @@
 # Notes
 
 ## Open questions
-- The spec doesn't say how many pipes meet at a junction. Here it's always three, and the player is
-  told so. A junction of two can't be heard at all, and if any number could meet, some buildings
-  would need a duet for every pair of showers.
-- It doesn't say whether a wrong answer ends the game. Here it costs a duet, so that guesses aren't
-  free, and it ends the game only when there's no duet left to pay with.
-- It doesn't say how much a wrong answer may learn. Here it hears the first pair that it gets wrong,
-  in the order Ada-Bo, Ada-Cleo, Bo-Cleo, Ada-Dev and so on. A player who knows that also learns that
-  every earlier pair is right, so a check can tell more than a duet does, for the same price. A
-  wrong pair picked at random would tell less, and a bare "no" would tell least.
-- Should the building's number stay secret until the end? The welcome shows it, so a second run with
-  that number and `solve` gives the answer away.
+- Should a finished street that can't be written still show its list? Here it's refused, like any
+  other FILE that can't be written, though nothing would be written to it.
 
 ## What must always hold
 1. Every delay that I'm told is the exact sum of the pipes on the only path between the two showers.
@@ -22,13 +13,22 @@
    mine.
 5. I never get more duets than the allowance, and never pay for a repeat or a mistyped line.
 6. When three measurements locate a junction, the junction really is there.
+7. Stopping a street and reopening it, at any point and in any way, changes nothing: my duets,
+   diagram, `undo`, hints taken and stars are as if I'd never left.
+8. A building's stars follow the rules below, and never change once it has ended.
+9. Until a building ends, the street tells me no more about its pipes than a single game would.
 
 ## Other rules
+- Three pipes meet at every junction, and the player is told so.
+- A wrong answer costs a duet, and ends the game only when there's none left to pay with. It hears
+  the first pair that it gets wrong, in the order Ada-Bo, Ada-Cleo, Bo-Cleo, Ada-Dev and so on.
+- The welcome and the doorway show the building's number. Looking it up in another run, or copying a
+  street's file, is the player's own affair.
 - The allowance depends only on the number of showers. It's a bound on the method's worst case, so
   it gives nothing away. With three or four showers it covers every pair.
 - Checking is free if the diagram is unfinished, or clashes with a duet that was heard. A right
   answer wins even with no duets left, and even if it was a guess.
-- Hints are free. After wasted duets, what's left of the allowance may not be enough to follow them.
+- Hints cost no duets. After wasted duets, what's left may not be enough to follow them.
 - `locate` and hints also use delays that follow from the notes. Two showers that leave a known path
   at different junctions give the delay between them, and that one is used in turn. A delay that was
   deduced is never lost, and a hint never asks for it. They can miss what no such steps reach, such
@@ -40,4 +40,22 @@
 - Laying a pipe that's there already changes its length. A typed length is 1 to 999 beats.
 - Case is ignored. A junction's name is ASCII letters and digits, begins with a letter, and isn't
   the name or initial of a neighbor in this building.
-- A run is one game. Winning, losing, `solve`, `quit` and the end of the input all exit with 0.
+- Without `--street`, a run is one game, no file is touched, and `street` isn't a command. Winning,
+  losing, `solve`, `quit` and the end of the input all exit with 0.
+
+### A street
+- It has five buildings. Each has the number after the one before, or 0 after the largest. It has one
+  more shower after a win, 26 at most, and starts with its own allowance and nothing else.
+- A win earns `solved`. It also earns `unaided` if `hint` wasn't used in that building, and `thrifty`
+  if it took no more duets than Ada's method, counting those that wrong checks cost. A loss or
+  `solve` earns none. Any `hint` counts, whatever it said, and `undo` doesn't take it back.
+- A new street prints the welcome and the doorway. A reopened one prints the doorway, the notes and
+  the diagram. A finished one prints only its list, and exits with 0.
+- `street` is free, and lists the buildings that have ended. `quit` gives nothing up.
+- FILE is made before the welcome, and what a line changes is kept before its reply is shown. A run
+  that's killed between the two has made the move, and that reply isn't shown later.
+- A refusal goes to standard error, and leaves FILE as it was. It exits with 2 if `--showers` or
+  `--building` differs from the street's first building. It exits with 1 if FILE can't be read or
+  written, isn't a whole street, or is open in another run. In mid-game, that line gets no reply.
+- FILE alone holds the street. An empty FILE.lock stays beside it, to keep a second run out. If FILE
+  is a symbolic link, that's beside the file that it leads to.
