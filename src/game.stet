@@ -9,6 +9,7 @@ pub unique type Game {
   hidden: Plumbing,
   pub readonly choir: Choir,
   pub readonly is_over: Bool = false,
+  pub readonly is_won: Bool = false,
 }
   claim @choir.truth() == @hidden
   claim @choir.allowance == method.allowance(@hidden.showers)
@@ -88,6 +89,7 @@ pub fn Game.judge(edit self, answer: Plumbing) -> Verdict {
 
   (a, b) = layout.first_difference(answer, @hidden) else {
     @is_over = true
+    @is_won = true
     return :right
   }
 

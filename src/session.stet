@@ -20,9 +20,10 @@ import ./wording
 
 pub type Session {
   number: BuildingNumber,
-  game: Game,
+  pub readonly game: Game,
   plan: Diagram,
   earlier_plans: List<Diagram> = [],
+  pub readonly is_hinted: Bool = false,
 }
   claim @plan.showers == @game.showers()
   claim every earlier in @earlier_plans { earlier.showers == @game.showers() }
@@ -200,7 +201,8 @@ fn Session.notes(self) -> Text {
   "{unicode.format_table(rows, alignments)}{@duets_left()}"
 }
 
-fn Session.hint(self) -> Text {
+fn Session.hint(edit self) -> Text {
+  @is_hinted = true
   match hints.next_move(@game.choir.notebook, @plan) {
     :mend(Clash { heard, drawn }) => """
       Your notes make it {heard.beats} from {name(heard.a)} to {name(heard.b)}, and your diagram makes it {drawn}.
@@ -278,11 +280,21 @@ fn Session.solve(edit self) -> Text {
     """
 }
 
+// This counts the duets that wrong checks cost, since they're in the notes too.
+pub fn Session.duets_used(self) -> Size { @game.choir.notebook.duets.size }
+
+// How many duets the program's own method takes. That says something about the pipes.
+pub fn Session.par(self) -> Size {
+  proved require @is_over()
+
+  @game.rehearse().notes.duets.size
+}
+
 fn Session.score(self) -> Text {
   proved require @is_over()
 
-  used = @game.choir.notebook.duets.size
-  par = @game.rehearse().notes.duets.size
+  used = @duets_used()
+  par = @par()
   spent = "You used {used} of {@game.choir.allowance} duets"
   if used < par {
     return "{spent}, and beat Ada's own method, which takes {par}. Bravo!"
