@@ -45,6 +45,17 @@ pub const help = """
   An initial will do for a name. Drawing, repeats and slips are free.
   """
 
+pub const street_help = """
+  The street
+    street         List the buildings that have ended, and your stars. It's free.
+    Your place is kept after every line, so "quit" gives nothing up.
+  Stars
+    solved         Win. A loss or "solve" earns no stars, and you move on.
+    unaided        Win with no "hint" in that building. "locate" is fine.
+    thrifty        Win in no more duets than Ada's method takes, counting those
+                   that wrong checks cost.
+  """
+
 fn parse_shower(word: Str, showers: ShowerCount) -> Shower {
   neighbors.find(word, showers)
     else fail Mistake { message: "The neighbors here are {neighbors.everyone(showers)}." }
@@ -90,6 +101,9 @@ fn parse_place(word: Str, showers: ShowerCount) -> Place {
 }
 
 fn usage(example: Str) -> Mistake { Mistake { message: "Write it like this: {example}" } }
+
+// `street` is a command only in a street, so `parse` doesn't know it.
+pub fn is_street(line: Str) -> Bool { line.lower_ascii().words().list() is ["street"] }
 
 pub fn parse(line: Str, showers: ShowerCount) -> Command {
   lower = line.lower_ascii()

@@ -164,7 +164,7 @@ pub fn Session.reply(edit self, line: Str) -> Text {
 
 fn Session.options(self) -> Text { "--building {@number} --showers {@game.showers()}" }
 
-fn Session.duets_left(self) -> Text {
+pub fn Session.duets_left(self) -> Text {
   "{@game.choir.duets_left().with_noun("duet", "duets")} left."
 }
 

@@ -1,0 +1,37 @@
+// The record of a street: where it began, and how each building ended. It has nothing about pipes.
+import ./buildings { BuildingNumber }
+import ./plumbing { ShowerCount, max_showers }
+import ./stars { Star }
+
+pub const doors = 5
+
+pub data Address { number: BuildingNumber, showers: ShowerCount }
+
+// A building that has ended, and the duets that the player used there.
+pub data Outcome { address: Address, duets: Size, stars: List<Star> }
+
+pub data Diary { first: Address, ended: List<Outcome> = [] } where ended.size <= doors
+
+fn Outcome.next_door(self) -> Address {
+  Address { number, showers } = @address
+  Address {
+    number: if number == Int.max_value() { 0 } else { number + 1 },
+    showers: if @stars.has(:solved) and showers < max_showers { showers + 1 } else { showers },
+  }
+}
+
+// The building that comes after those that have ended.
+pub fn Diary.address(self) -> Address { @ended.last()?.next_door() else @first }
+
+pub fn Diary.is_finished(self) -> Bool { @ended.size == doors }
+
+pub fn Diary.listing(self) -> Text {
+  var text = ""
+  for index, Outcome { address, duets, stars: earned } in @ended {
+    building = "building {address.number}, {address.showers} showers"
+    used = duets.with_noun("duet", "duets")
+    text.add("Door {index + 1}: {building}, {used}. {stars.sentence(earned)}\n")
+  }
+
+  "{text}{@ended.sum(outcome => outcome.stars.size)} of {doors * Star.all.size} stars."
+}
