@@ -1,4 +1,4 @@
-// The record of a street: where it began, and how each building ended. It has nothing about pipes.
+// The record of a street, which is all that it takes to reopen it. It has no hidden pipes.
 import ./buildings { BuildingNumber }
 import ./plumbing { ShowerCount, max_showers }
 import ./stars { Star }
@@ -10,7 +10,11 @@ pub data Address { number: BuildingNumber, showers: ShowerCount }
 // A building that has ended, and the duets that the player used there.
 pub data Outcome { address: Address, duets: Size, stars: List<Star> }
 
-pub data Diary { first: Address, ended: List<Outcome> = [] } where ended.size <= doors
+pub data Diary {
+  first: Address,
+  ended: List<Outcome> = [],
+  moves: List<Text> = [],  // The lines that have changed the building that's being played.
+} where ended.size <= doors
 
 fn Outcome.next_door(self) -> Address {
   Address { number, showers } = @address

@@ -63,6 +63,11 @@ pub fn Session.new(number: BuildingNumber, showers: ShowerCount) -> Session {
 
 pub fn Session.is_over(self) -> Bool { @game.is_over }
 
+// A line that changes the game, and doesn't end it, changes one of these.
+pub fn Session.progress(self) -> (Size, Size, Bool) {
+  (@duets_used(), @earlier_plans.size, @is_hinted)
+}
+
 pub fn Session.welcome(self) -> Text {
   showers = @game.showers()
   """
@@ -187,7 +192,7 @@ fn Session.duet(edit self, a: Shower, b: Shower) -> Text {
 }
 
 // A table like a road map's, with a dot for each pair that hasn't sung.
-fn Session.notes(self) -> Text {
+pub fn Session.notes(self) -> Text {
   showers = @game.showers()
   var rows: List<List<Text>> = [[""] + List.filled_by(showers - 1, shower => initial(shower))]
   for a in 1..showers {
@@ -232,7 +237,7 @@ fn Session.undo(edit self) -> Text {
   @diagram()
 }
 
-fn Session.diagram(self) -> Text {
+pub fn Session.diagram(self) -> Text {
   if @plan.links.is_empty() { return "Your diagram is empty." }
   drawn = drawing.draw(@plan)
   clash = @plan.first_clash(@game.choir.notebook) else return drawn

@@ -17,10 +17,23 @@ pub fn Street.new(first: Address) -> Street {
   Street { diary: Diary { first }, session: session_at(first) }
 }
 
+// Makes the diary's moves again. Returns none if they end the building, which no real ones do.
+pub fn Street.reopen(diary: Diary) -> Street? {
+  var session = session_at(diary.address())
+  for move in diary.moves { _ = session.reply(move) }
+  if session.is_over() { return none }
+  Street { diary, session }
+}
+
 // Whether this run has ended.
 pub fn Street.is_over(self) -> Bool { @has_quit or @diary.is_finished() }
 
 pub fn Street.welcome(self) -> Text { "{@session.welcome()}\n\n{@doorway()}" }
+
+pub fn Street.welcome_back(self) -> Text {
+  if @diary.is_finished() { return @doorway() }
+  "{@doorway()}\n\n{@session.notes()}\n\n{@session.diagram()}"
+}
 
 // Introduces the building that's being played, or sums up the street if there's none left.
 fn Street.doorway(self) -> Text {
@@ -49,8 +62,12 @@ pub fn Street.reply(edit self, line: Str) -> Text {
 }
 
 fn Street.play(edit self, line: Str) -> Text {
+  before = @session.progress()
   reply = @session.reply(line)
-  if not @session.is_over() { return reply }
+  if not @session.is_over() {
+    if @session.progress() != before { @diary.moves.push(line) }
+    return reply
+  }
 
   earned = stars.earned(@session)
   @diary.ended.push(Outcome {
@@ -59,6 +76,7 @@ fn Street.play(edit self, line: Str) -> Text {
     stars: earned,
   })
 
+  @diary.moves.clear()
   @session = session_at(@diary.address())
   "{reply}\n{stars.sentence(earned)}\n\n{@doorway()}"
 }

@@ -1,5 +1,6 @@
 import ./answer
 import ./buildings { BuildingNumber }
+import ./neighbors { name }
 import ./plumbing { ShowerCount }
 
 fn street_from(number: BuildingNumber, showers: ShowerCount) -> Street {
@@ -82,4 +83,117 @@ test "only a street has the street command, and help about it" {
   expect street.reply("street") == "0 of 15 stars."
   expect street.reply("street 1") == game.reply("street")
   expect game.reply("street").starts_with("That isn't a command.")
+}
+
+fn Street.reopened(self) -> Street { Street.reopen(@diary) else panic("its moves were real") }
+
+test "a reopened street shows the doorway, the notes and the diagram" {
+  var street = street_from(2, 3)
+  _ = street.say(["a b", "a c", "pipe a b 9", "quit"])
+  expect street.reopened().welcome_back() == """
+    Door 1 of 5: building 2, with 1 duet left.
+      Ada, Bo and Cleo.
+    Three stars for a win with no hints, in no more duets than Ada takes.
+
+           A  B
+    Bo    10
+    Cleo   9  .
+    1 duet left.
+
+      Ada ─9─ Bo
+    Your diagram makes it 9 from Ada to Bo, but you heard 10.
+    """
+}
+
+test "only the lines that change something are written down" {
+  var street = street_from(2, 3)
+  _ = street.say([
+    "undo", "a b", "b a", "hint", "hint", "cut a", "pipe a b 9", "check", "undo", "?",
+  ])
+  expect street.diary.moves == ["a b", "hint", "pipe a b 9", "undo"]
+}
+
+test "a diary whose moves end the building is refused" {
+  diary = Diary { first: Address { number: 2, showers: 3 }, moves: [each("solve", "quit"), "a b"] }
+  expect Street.reopen(diary) is none
+}
+
+type FewShowers = Int where 3 <= it <= 5
+type Word = hint | undo | check | notes | diagram | locate | solve
+
+type Step = say(Word) | duet(u8, u8) | pipe(u8, u8) | cut(u8) | answer(is_right: Bool) | other(Text)
+
+fn Step.lines(self, here: Address) -> List<Text> {
+  match self {
+    :say(word) => ["{word}"]
+    :duet(a, b) => ["{name(Int(a) % here.showers)} {name(Int(b) % here.showers)}"]
+    :pipe(a, beats) => ["pipe {name(Int(a) % here.showers)} j1 {beats}"]
+    :cut(a) => ["cut {name(Int(a) % here.showers)}"]
+    :answer(true) => right_pipes(here) + ["check"]
+    :answer(false) => right_pipes(here) + ["pipe a j1 99", "check"]
+    :other(text) => ["say {text}"]
+  }
+}
+
+test "a street that's reopened after every line goes just as one that's never left" (
+  number: BuildingNumber,
+  showers: FewShowers,
+  steps: List<Step>,
+) {
+  var stayed = street_from(number, showers), left = street_from(number, showers)
+  for step in steps {
+    for line in step.lines(stayed.diary.address()) {
+      if stayed.is_over() { return }
+      expect left.reply(line) == stayed.reply(line)
+      left = left.reopened()
+      expect left.welcome_back() == stayed.welcome_back() and left.diary == stayed.diary
+    }
+  }
+}
+
+// The model is a single game for each building, with the stars read from what that game says.
+test "each building plays as a single game does, and its stars go by the words of that game" (
+  number: BuildingNumber,
+  showers: FewShowers,
+  steps: List<Step>,
+) {
+  var street = street_from(number, showers), here = Address { number, showers }
+  var game = Session(number, showers), is_hinted = false, listed = "", door = 1, total = 0
+  for step in steps {
+    for line in step.lines(here) {
+      (said, alone) = (street.reply(line), game.reply(line))
+      if line == "hint" { is_hinted = true }
+      if game.is_over() {
+        is_won = alone.starts_with("That's it!")
+        var won = List<Text>()
+        if is_won { won.push("solved") }
+        if is_won and not is_hinted { won.push("unaided") }
+        if is_won and not alone.contains(". Ada's own method takes") { won.push("thrifty") }
+        last_line = "Stars: {if is_won { won.join(", ") } else { "none" }}."
+        expect said.starts_with("{alone}\n{last_line}\n\n")
+
+        used = game.game.choir.allowance - game.game.choir.duets_left()
+        listed.add("Door {door}: building {here.number}, {here.showers} showers, ")
+        listed.add("{used} duet{if used == 1 { "" } else { "s" }}. {last_line}\n")
+        total += won.size
+        if door == 5 {
+          expect said.ends_with("\n\n{listed}{total} of 15 stars.\nThat's the whole street.")
+          return
+        }
+
+        door += 1
+        here = Address {
+          number: here.number.checked_add(1) else 0,
+          showers: here.showers + if is_won { 1 } else { 0 },
+        }
+
+        game = Session(here.number, here.showers)
+        is_hinted = false
+      } else {
+        expect said == alone
+      }
+
+      expect street.reply("street") == "{listed}{total} of 15 stars."
+    }
+  }
 }
