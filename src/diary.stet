@@ -1,4 +1,6 @@
 // The record of a street, which is all that it takes to reopen it. It has no hidden pipes.
+import bytes { Bytes }
+import crc
 import ./buildings { BuildingNumber }
 import ./plumbing { ShowerCount, max_showers }
 import ./stars { Star }
@@ -15,6 +17,8 @@ pub data Diary {
   ended: List<Outcome> = [],
   moves: List<Text> = [],  // The lines that have changed the building that's being played.
 } where ended.size <= doors
+
+Diary is Bytes { is_saved = true }
 
 fn Outcome.next_door(self) -> Address {
   Address { number, showers } = @address
@@ -38,4 +42,21 @@ pub fn Diary.listing(self) -> Text {
   }
 
   "{text}{@ended.sum(outcome => outcome.stars.size)} of {doors * Star.all.size} stars."
+}
+
+// A file has this heading, a checksum, and then the diary.
+pub const heading = "A street of Voices in the Pipes\n"
+
+pub fn Diary.encode(self) -> List<u8> {
+  body = bytes.encode(self)
+  concat([heading, crc.crc32(0, body).be_bytes(), body])
+}
+
+// Returns none for anything but a whole street.
+pub fn decode(contents: [u8]) -> Diary? {
+  rest = try contents.strip_prefix(heading)
+  checksum = try rest.be32(0)
+  body = rest[4..]
+  if crc.crc32(0, body) != checksum { return none }
+  bytes.try_decode<Diary>(body)
 }
