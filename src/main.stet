@@ -1,40 +1,108 @@
-// Plays one game, a line at a time, on standard input and output.
+// Plays one game or a street of them, a line at a time, on standard input and output.
 import cli
 import io
+import system
 import ./buildings { BuildingNumber }
+import ./diary { Address }
 import ./plumbing { ShowerCount }
 import ./session { Session }
+import ./street { Street }
+import ./street_file { NotAStreet, StreetFile }
 
 // The building's number would give the plumbing away, so it's used only to set the game up.
 claim never uses buildings.plumbing_of except [Session.new]
 
 // Work out a building's hidden plumbing from how long a sung note takes between its showers.
 data Options {
-  showers: ShowerCount = 7,   // how many showers the building has
+  showers: ShowerCount?,      // how many showers the building has, 7 by default
   building: BuildingNumber?,  // play this building, and not a random one
+  street: cli.File?,          // play five buildings for stars, and keep your place in FILE
 }
 
 Options is cli.Cli {
-  showers as "-s --showers N", building as "-b --building NUMBER"
+  showers as "-s --showers N", building as "-b --building NUMBER", street as "--street FILE"
 }
+
+const usual_showers = 7
 
 // Random buildings have short numbers, which are easy to pass on to a friend.
 const random_buildings = 9999
 
-fn play(edit game: Session) {
+fn Options.address(self) -> Address {
+  Address {
+    number: @building else (1 + Random.below(random_buildings)),
+    showers: @showers else usual_showers,
+  }
+}
+
+// The options that a street began with, where the command line gives others.
+data BeganWith { options: List<Text> }
+
+fn Options.check_against(self, first: Address) {
+  var options = List<Text>()
+  if @showers is some(showers) and showers != first.showers {
+    options.push("--showers {first.showers}")
+  }
+
+  if @building is some(number) and number != first.number {
+    options.push("--building {first.number}")
+  }
+
+  if not options.is_empty() { fail BeganWith { options } }
+}
+
+// Skips blank lines, and returns none at the end of the input.
+fn next_line(edit input: io.Reader) -> Text? {
+  loop {
+    line = (try input.read_line()).utf8_lossy()
+    if not line.is_blank() { return line }
+  }
+}
+
+fn play(address: Address) {
+  var game = Session(address.number, address.showers)
   Console.print("{game.welcome()}\n")
   var input = io.stdin()
   while not game.is_over() {
-    bytes = input.read_line() else return
-    line = bytes.utf8_lossy()
-    if not line.is_blank() { Console.print("{game.reply(line)}\n") }
+    line = next_line(edit input) else return
+    Console.print("{game.reply(line)}\n")
+  }
+}
+
+fn play_street(path: Path, options: Options) {
+  var file = StreetFile.open(path)
+  saved = file.load()
+  is_new = saved is none
+  var walk = saved else Street(options.address())
+  options.check_against(walk.diary.first)
+
+  // A reopened street is saved too, so that a file which can't be written is refused at once.
+  file.keep(walk.diary)
+  Console.print("{if is_new { walk.welcome() } else { walk.welcome_back() }}\n")
+  var input = io.stdin()
+  while not walk.is_over() {
+    line = next_line(edit input) else return
+    reply = walk.reply(line)
+    file.keep(walk.diary)
+    Console.print("{reply}\n")
   }
 }
 
 fn main() -> u8 {
   options = cli.read<Options>("voices") catch e { return cli.report(e) }
-  number = options.building else (1 + Random.below(random_buildings))
-  var game = Session(number, options.showers)
-  play(edit game) catch e { return io.report(1, "voices: {e}") }
+  file = options.street else {
+    play(options.address()) catch e { return io.report(1, "voices: {e}") }
+    return 0
+  }
+
+  play_street(file.path(), options) catch e {
+    return match e {
+      BeganWith(began) =>
+        io.report(2, "voices: {file} began with {system.unquoted_line(began.options.join(" "))}")
+      NotAStreet(_) => io.report(1, "voices: {file} isn't a whole street")
+      io.Error(reason) => io.report(1, "voices: can't play {file}: {reason}")
+    }
+  }
+
   0
 }
