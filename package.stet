@@ -3,7 +3,9 @@ stet 55 sha384:26ddffcae810c9e652173bd82c143449b901fbec22662ef3d37be99e9c436ea6b
 // The game may reach no host and run no other program.
 limits src/main.stet
   may run nothing
-  may edit $--street
+
+  // It edits only a street's FILE and FILE.lock, but a limit can't name a file beside another.
+  may edit anything
   only src/main, src/street_file may use ports
   only src/street_file may use files except files.read
 

@@ -7,10 +7,13 @@ import ./diary { Address }
 import ./plumbing { ShowerCount }
 import ./session { Session }
 import ./street { Street }
-import ./street_file { NotAStreet, StreetFile }
+import ./street_file { InUse, NotAStreet, StreetFile }
 
 // The building's number would give the plumbing away, so it's used only to set the game up.
 claim never uses buildings.plumbing_of except [Session.new]
+
+// Files are changed only to lock a street and to save it.
+claim never uses files except [files.read, StreetFile.open, StreetFile.keep]
 
 // Work out a building's hidden plumbing from how long a sung note takes between its showers.
 data Options {
@@ -99,6 +102,7 @@ fn main() -> u8 {
     return match e {
       BeganWith(began) =>
         io.report(2, "voices: {file} began with {system.unquoted_line(began.options.join(" "))}")
+      InUse(_) => io.report(1, "voices: {file} is open in another run")
       NotAStreet(_) => io.report(1, "voices: {file} isn't a whole street")
       io.Error(reason) => io.report(1, "voices: can't play {file}: {reason}")
     }

@@ -1,5 +1,8 @@
 // These tests run the real main on a simulated machine.
-import server/scenarios { becomes_true, read_file_bytes, run_command, start_command, write_file }
+import server/scenarios {
+  HostProcess, becomes_true, check_all_or_nothing, check_concurrent, read_file_bytes, run_command,
+  set_disk_fault, start_command, write_file,
+}
 
 fn with_game(scene: fn()) { scenarios.run(main, autostart: false, scene) }
 
@@ -92,6 +95,7 @@ test "a file that's empty, cut short or something else is refused, and left alon
       write_file("shopping.txt", contents)
       expect_refusal("shopping.txt")
       expect read_file_bytes("shopping.txt") == contents
+      expect read_file_bytes("shopping.txt.lock") is none
     }
   })
 }
@@ -100,6 +104,80 @@ test "a street can't be kept in a folder's place, or where there's no folder" wi
   with_game(() => {
     write_file("bathroom/towel", "not a folder\n")
     expect_refusal(each("bathroom", "bathroom/towel/elm.street", "attic/elm.street"))
+  })
+}
+
+// Starts a street, and leaves it waiting after one duet.
+fn playing() -> HostProcess {
+  game = start_command(begin)
+  game.type_text("a b\n")
+  expect becomes_true(1s, () => game.stdout().ends_with("2 duets left.\n\n"))
+  game
+}
+
+test "a second run is refused, until the first has ended or been killed" with scenarios {
+  with_game(() => {
+    game = playing()
+    before = read_file_bytes("elm.street")
+    expect_refusal("elm.street")
+    expect read_file_bytes("elm.street") == before
+    expect run_command("--street oak.street").exit_code == 0
+
+    if each(true, false) { game.signal(:kill) } else { game.close_input() }
+    _ = game.wait_for_exit(1s)
+    expect run_command(reopen).stdout.starts_with("Door 1 of 5: building 2, with 2 duets left.")
+  })
+}
+
+test "two runs at once never lose each other's moves" with scenarios {
+  with_game(() => {
+    if each(true, false) { _ = run_command(begin) }
+    check_concurrent(
+      begin,
+      begin,
+      reads: [begin],
+      busy: ["open in another run"],
+      first_input: "a b\n",
+      second_input: "a c\n",
+    )
+  })
+}
+
+test "a line that can't be kept gets no reply, and nor does a run that can't write" with scenarios {
+  with_game(() => {
+    game = playing()
+    (shown, before) = (game.stdout(), read_file_bytes("elm.street"))
+    set_disk_fault(:full)
+    game.type_text("{each("a c", "hint", "pipe a b 3", "solve")}\nnotes\n")
+    expect game.wait_for_exit(1s) == 1
+    expect game.stdout() == shown and game.stderr().contains("elm.street")
+
+    expect_refusal("elm.street")
+    expect_refusal("oak.street")
+    expect read_file_bytes("elm.street") == before and read_file_bytes("oak.street") is none
+  })
+}
+
+test "a kill, a power cut or a bad disk leaves a duet made or not made" with scenarios {
+  with_game(() => {
+    _ = run_command(begin, input: "pipe a b 3\n")
+    check_all_or_nothing(reopen, input: "a b\n", reads: [reopen])
+  })
+}
+
+test "whatever fails, each reply that was shown has been kept" with scenarios {
+  with_game(() => {
+    shown = simulate(() => run_command(begin, input: "a b\nsolve\na b\n")).stdout
+    if shown.contains("VOICES") { expect read_file_bytes("elm.street") is not none }
+
+    later = run_command(begin)
+    expect later.exit_code == 0
+    is_next_door = later.stdout.starts_with("Door 2")
+    if shown.contains("10 beats later") { expect is_next_door or later.stdout.contains("Bo    10") }
+    if shown.contains("Ada starts afresh") { expect is_next_door }
+    if shown.contains("Stars: none.") and shown.ends_with("2 duets left.\n\n") {
+      expect later.stdout.starts_with("Door 2 of 5: building 3, with 2 duets left.")
+    }
   })
 }
 

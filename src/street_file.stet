@@ -1,17 +1,29 @@
-// The file that a street is kept in.
+// The file that a street is kept in. One run at a time can have it open.
 import file_details
 import io
 import ./diary { Diary }
 import ./street { Street }
 
 pub data NotAStreet {}
+pub data InUse {}
 
 pub type StreetFile {
   path: Path,
+  lock: io.Lock,
   kept: Diary? = none,  // What this run last saved.
 }
 
-pub fn StreetFile.open(path: Path) -> StreetFile { StreetFile { path } }
+pub fn StreetFile.open(named: Path) -> StreetFile {
+  // Every link to a street has to lead to the same lock.
+  path = file_details.resolve_link(named)
+
+  // This leaves no lock file beside something else. Until it's locked, the street may still change.
+  _ = read_diary(path)
+
+  // Each save puts a new file at the path, so the lock can't be on the street itself.
+  lock = io.lock("{path}.lock", 0s) catch io.Error { reason: :busy, .. } { fail InUse {} }
+  StreetFile { path, lock }
+}
 
 // Returns none if there's no file.
 fn read_diary(path: Path) -> Diary? {
