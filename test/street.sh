@@ -1,0 +1,71 @@
+#!/bin/sh
+# Plays streets in the built program, with real locks, links, pipes and kills.
+set -eu
+
+expect_text() {
+  grep -qF -- "$1" "$2" || { echo "expected '$1', but got: $(cat "$2")"; exit 1; }
+}
+
+expect_refusal() {
+  code=0
+  echo solve | "$PROGRAM" --street "$1" > out 2> errors || code=$?
+  [ $code = 1 ] && [ ! -s out ] || { echo "$1 wasn't refused: exit $code, $(cat out)"; exit 1; }
+  expect_text "$1" errors
+}
+
+# Starts a run that reads what's written to descriptor 3, and waits for its reply to this line.
+start() {
+  : > live
+  "$PROGRAM" --street "$PWD/home/elm.street" -s 3 -b 2 < keys > live 2> live_errors &
+  player=$!
+  exec 3> keys
+  echo "$1" >&3
+  for _ in $(seq 300); do
+    if grep -q 'beats later' live; then return; fi
+    sleep 0.1
+  done
+  echo "no reply to '$1'"; exit 1
+}
+
+mkdir home
+mkfifo keys
+expect_refusal keys
+
+# A second run is kept out by any name, and a kill loses nothing.
+ln -s home/elm.street link
+ln -s link second_link
+start 'a b'
+for name in home/elm.street ./home/../home/elm.street link second_link; do expect_refusal $name; done
+kill -9 $player
+wait $player 2> /dev/null || true
+exec 3>&-
+echo 'a c' | "$PROGRAM" --street link > out
+expect_text 'Door 1 of 5: building 2, with 2 duets left.' out
+[ -L link ]
+
+# With its folder gone, a run stops without the reply.
+start 'a b'
+mv home moved
+echo 'b c' >&3
+exec 3>&-
+code=0
+wait $player || code=$?
+[ $code = 1 ]
+expect_text elm.street live_errors
+if grep -q 'Cleo joins' live; then echo "a duet that wasn't kept was heard"; exit 1; fi
+
+# The file is the whole street, without its helper.
+cp moved/elm.street copy
+"$PROGRAM" --street copy < /dev/null > out
+expect_text 'with 1 duet left.' out
+
+# The largest building, after a huge line and many changes, can be undone to its start.
+{
+  printf 'pipe a b 1'; head -c 1000000 /dev/zero | tr '\0' ' '; echo
+  for name in c d e f g h i j k l m n o p q r s t u v w x y z; do echo "a $name"; done
+  for beats in $(seq 2 300); do echo "pipe a b $beats"; done
+} | "$PROGRAM" --street largest -s 26 -b 9223372036854775807 > out
+{ seq 299 | sed 's/.*/undo/'; seq 5 | sed 's/.*/solve/'; } | "$PROGRAM" --street largest > out
+expect_text 'Ada ─1─ Bo' out
+expect_text 'Door 1: building 9223372036854775807, 26 showers, 24 duets. Stars: none.' out
+expect_text 'Door 5: building 3, 26 showers, 0 duets. Stars: none.' out
