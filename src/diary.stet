@@ -29,7 +29,16 @@ fn Outcome.next_door(self) -> Address {
 }
 
 // The building that comes after those that have ended.
-pub fn Diary.address(self) -> Address { @ended.last()?.next_door() else @first }
+pub fn Diary.address(self) -> Address {
+  claim match @ended.last() {
+    none => result == @first
+    some(Outcome { address, stars: earned, .. }) => result.number
+        == (address.number + 1) % (Int.max_value() + 1)
+      and result.showers == min(address.showers + if earned.has(:solved) { 1 } else { 0 }, 26)
+  }
+
+  @ended.last()?.next_door() else @first
+}
 
 pub fn Diary.is_finished(self) -> Bool { @ended.size == doors }
 

@@ -13,6 +13,7 @@ pub unique type Game {
 }
   claim @choir.truth() == @hidden
   claim @choir.allowance == method.allowance(@hidden.showers)
+  claim @is_over or not @is_won
   claim every method { @hidden == old @hidden and (@is_over or not old @is_over) }
 
 pub type Verdict =
@@ -23,7 +24,7 @@ pub type Verdict =
 
 pub fn Game.new(hidden: Plumbing) -> Game {
   claim result.choir.truth() == hidden and result.choir.notebook.duets.is_empty()
-  claim not result.is_over
+  claim not result.is_over and not result.is_won
 
   Game { hidden, choir: Choir(hidden, method.allowance(hidden.showers)) }
 }
@@ -45,7 +46,7 @@ pub fn Game.sing(edit self, a: Shower, b: Shower) -> Int {
     @choir.notebook == notes and @choir.duets_left() == old @choir.duets_left()
   }
 
-  claim @is_over == old @is_over
+  claim @is_over == old @is_over and @is_won == old @is_won
 
   @choir.sing(a, b)
 }
@@ -81,6 +82,7 @@ pub fn Game.judge(edit self, answer: Plumbing) -> Verdict {
   claim if result is :lost { @choir.duets_left() == 0 }
   claim @choir.duets_left() == old @choir.duets_left() - if result is :disproved(_) { 1 } else { 0 }
   claim @is_over == (old @is_over or result is :right | :lost)
+  claim @is_won == (old @is_won or result is :right)
 
   proof layout.delays_fix_the_layout(answer, @hidden)
   for heard in @choir.notebook.duets {

@@ -56,7 +56,18 @@ spec fn is_fair_check(before: Session, after: Session) -> Bool {
   not after.game.is_over and after.game.choir.duets_left() == choir.duets_left() - 1
 }
 
+// Whether nothing has been heard, drawn or hinted, and there's nothing to undo.
+pub spec fn Session.is_fresh(self) -> Bool {
+  not @game.is_over
+    and not @is_hinted
+    and @game.choir.notebook.duets.is_empty()
+    and @plan.links.is_empty()
+    and @earlier_plans.is_empty()
+}
+
 pub fn Session.new(number: BuildingNumber, showers: ShowerCount) -> Session {
+  claim result.is_fresh() and result.game.showers() == showers
+
   hidden = buildings.plumbing_of(number, showers)
   Session { number, game: Game(hidden), plan: Diagram(showers) }
 }
@@ -147,6 +158,14 @@ pub fn Session.reply(edit self, line: Str) -> Text {
 
   claim if typed returns :check and not old @is_over() { is_fair_check(old self, self) }
 
+  // Stars go by these two. Only the right diagram wins, and only a hint counts as one.
+  claim @game.is_won
+    == (old @game.is_won or (typed returns :check and is_right((old self).plan, before.truth())))
+  claim @is_hinted == (old @is_hinted or typed returns :hint)
+
+  // A street doesn't keep a line that made no progress, so such a line has to change nothing.
+  claim if not @is_over() and @progress() == (old self).progress() { identical(self, old self) }
+
   command = commands.parse(line, @game.showers()) catch mistake { return mistake.message }
   match command {
     :duet(a, b) => @duet(a, b)
@@ -226,9 +245,9 @@ fn Session.hint(edit self) -> Text {
 }
 
 fn Session.change(edit self, change: Edit) -> Text {
-  before = @plan
-  @plan.apply(change) catch refusal { return wording.refusal(refusal) }
-  @earlier_plans.push(before)
+  var changed = @plan
+  changed.apply(change) catch refusal { return wording.refusal(refusal) }
+  @earlier_plans.push(replace(edit @plan, changed))
   @diagram()
 }
 

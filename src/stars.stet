@@ -6,6 +6,16 @@ pub type Star = solved | unaided | thrifty
 pub fn earned(ended: Session) -> List<Star> {
   proved require ended.is_over()
 
+  spec game = ended.game
+  claim result.has(:solved) == game.is_won
+  claim result.has(:unaided) == (game.is_won and not ended.is_hinted)
+  claim result.has(:thrifty)
+    == (game.is_won
+      and game.choir.allowance - game.choir.duets_left() <= game.rehearse().notes.duets.size)
+
+  // No star is counted twice, and they come in order.
+  claim every at in 1..result.size { Int(result[at - 1]) < Int(result[at]) }
+
   if not ended.game.is_won { return [] }
   var stars: List<Star> = [:solved]
   if not ended.is_hinted { stars.push(:unaided) }

@@ -49,6 +49,11 @@ fn Street.doorway(self) -> Text {
 pub fn Street.reply(edit self, line: Str) -> Text {
   require not @is_over()
 
+  // A building that has ended never changes.
+  spec before = (old self).diary
+  claim @diary.first == before.first and @diary.ended.size <= before.ended.size + 1
+  claim before.ended.size <= @diary.ended.size and @diary.ended[..before.ended.size] == before.ended
+
   if commands.is_street(line) { return @diary.listing() }
   command = commands.parse(line, @session.game.showers()) catch mistake { return mistake.message }
   match command {
