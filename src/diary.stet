@@ -57,6 +57,8 @@ pub fn Diary.listing(self) -> Text {
 pub const heading = "A street of Voices in the Pipes\n"
 
 pub fn Diary.encode(self) -> List<u8> {
+  claim decode(result) == self
+
   body = bytes.encode(self)
   concat([heading, crc.crc32(0, body).be_bytes(), body])
 }

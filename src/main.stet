@@ -72,7 +72,21 @@ fn play(address: Address) {
   }
 }
 
+// There's no reply to show until what the line changed has been kept.
+fn answer(edit walk: Street, edit file: StreetFile, line: Str) -> Text {
+  require not walk.is_over()
+  claim if succeeds { file.kept == walk.diary }
+  claim never uses Console
+
+  reply = walk.reply(line)
+  file.keep(walk.diary)
+  reply
+}
+
 fn play_street(path: Path, options: Options) {
+  claim before Console.print(_) { StreetFile.keep returned _ }
+  claim never uses Street.reply except [answer]
+
   var file = StreetFile.open(path)
   saved = file.load()
   is_new = saved is none
@@ -85,9 +99,7 @@ fn play_street(path: Path, options: Options) {
   var input = io.stdin()
   while not walk.is_over() {
     line = next_line(edit input) else return
-    reply = walk.reply(line)
-    file.keep(walk.diary)
-    Console.print("{reply}\n")
+    Console.print("{answer(edit walk, edit file, line)}\n")
   }
 }
 

@@ -1,4 +1,6 @@
 // Five buildings as one conversation. Each is a session of its own. It uses no ports.
+part proofs/street
+
 import ./commands
 import ./diary { Address, Diary, Outcome, doors }
 import ./neighbors
@@ -10,6 +12,10 @@ pub type Street {
   session: Session,  // Once the street is finished, this is never played or shown.
   has_quit: Bool = false,
 }
+  claim not @session.is_over()
+
+  // The diary is all there is to a street: its moves lead to just this session.
+  claim if replayed(@diary.address(), @diary.moves) returns model { identical(@session, model) }
 
 fn session_at(address: Address) -> Session { Session(address.number, address.showers) }
 
@@ -19,8 +25,21 @@ pub fn Street.new(first: Address) -> Street {
 
 // Makes the diary's moves again. Returns none if they end the building, which no real ones do.
 pub fn Street.reopen(diary: Diary) -> Street? {
+  claim if replayed(diary.address(), diary.moves) returns model {
+    (result is none) == model.is_over()
+  }
+
+  claim if result is some(back) { back.diary == diary and not back.has_quit }
+
   var session = session_at(diary.address())
-  for move in diary.moves { _ = session.reply(move) }
+  for at, move in diary.moves {
+    invariant if replayed(diary.address(), diary.moves[..at]) returns model {
+      identical(session, model)
+    }
+
+    _ = session.reply(move)
+  }
+
   if session.is_over() { return none }
   Street { diary, session }
 }

@@ -10,7 +10,7 @@ pub data InUse {}
 pub type StreetFile {
   path: Path,
   lock: io.Lock,
-  kept: Diary? = none,  // What this run last saved.
+  pub readonly kept: Diary? = none,  // What this run last saved.
 }
 
 pub fn StreetFile.open(named: Path) -> StreetFile {
@@ -45,6 +45,13 @@ pub fn StreetFile.load(self) -> Street? {
 // Saves the diary, unless this run has done so already. Whatever stops it, the file has the old
 // street or the new one.
 pub fn StreetFile.keep(edit self, latest: Diary) {
+  claim if succeeds {
+    @kept == latest
+      and (old @kept == latest or any io.save(path, contents, is_durable) returned _ {
+        is_durable and path == @path and diary.decode(contents) == latest
+      })
+  }
+
   if @kept == latest { return }
   io.save(@path, latest.encode())
   @kept = latest
