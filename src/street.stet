@@ -47,15 +47,24 @@ pub fn Street.reopen(diary: Diary) -> Street? {
 // Whether this run has ended.
 pub fn Street.is_over(self) -> Bool { @has_quit or @diary.is_finished() }
 
-pub fn Street.welcome(self) -> Text { "{@session.welcome()}\n\n{@doorway()}" }
+pub fn Street.welcome(self) -> Text {
+  claim never uses Session.new
+
+  "{@session.welcome()}\n\n{@doorway()}"
+}
 
 pub fn Street.welcome_back(self) -> Text {
+  claim never uses Session.new
+
   if @diary.is_finished() { return @doorway() }
   "{@doorway()}\n\n{@session.notes()}\n\n{@session.diagram()}"
 }
 
 // Introduces the building that's being played, or sums up the street if there's none left.
 fn Street.doorway(self) -> Text {
+  // A second game in this building could be ended, to learn its pipes or Ada's score.
+  claim never uses Session.new
+
   if @diary.is_finished() { return "{@diary.listing()}\nThat's the whole street." }
   Address { number, showers } = @diary.address()
   """

@@ -19,3 +19,41 @@ pub proof fn reopens_the_same(left: Street) {
       and not back.has_quit
   }
 }
+
+// Types the same line into a street, and into a single game that has got to the same point. Nothing
+// calls this: it's here to be proved.
+pub fn plays_as_one_game(edit walk: Street, edit alone: Session, line: Str) -> ProofOnly<Bool>
+    fails nothing {
+  proved require identical(walk.session, alone), not walk.is_over()
+  claim result
+
+  before = copy walk.diary
+  said = walk.reply(line)
+
+  // The street's own commands change nothing, and their replies don't depend on this building.
+  command: commands.Command? = commands.parse(line, alone.game.showers()) catch _ { none }
+  if commands.is_street(line) or command is some(:help | :quit) {
+    own = [before.listing(), "{commands.help}\n{commands.street_help}", "Your place is kept."]
+    return proof_only(own.has(said) and walk.diary == before and identical(walk.session, alone))
+  }
+
+  // Any other line gets the game's reply, word for word, until the building ends.
+  single = alone.reply(line)
+  if not alone.is_over() {
+    return proof_only(
+      said == single and walk.diary.ended == before.ended and identical(walk.session, alone)
+    )
+  }
+
+  // Then that game's duets and stars are written down, and the next building starts afresh.
+  outcome = Outcome {
+    address: before.address(),
+    duets: alone.duets_used(),
+    stars: stars.earned(alone),
+  }
+
+  expected = "{single}\n{stars.sentence(outcome.stars)}\n\n{walk.doorway()}"
+  proof_only(
+    said == expected and walk.diary.ended == before.ended + [outcome] and walk.session.is_fresh()
+  )
+}
