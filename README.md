@@ -6,6 +6,7 @@ junction and pipe before the hot water runs out.
     stet build
     tmp/main                             # a random building with 7 showers and 17 duets
     tmp/main --showers 3 --building 2    # 3 to 26 showers; a number repeats a building
+    tmp/main --street elm.street         # five buildings, for stars, over as many days as you like
 
 Type `help` for the commands. `locate` shows how three measurements find a junction, `hint`
 suggests a move, and `solve` gives up and shows the program's own method at work. When you win,
@@ -38,6 +39,22 @@ The second command above is the smallest game there is. Your lines are marked wi
     > check
     That's it! The whole building comes in on the chord.
     You used 3 of 3 duets, just as many as Ada's own method.
+
+## A street
+`--street FILE` plays five buildings, and keeps your place in FILE after every line. Stop with `quit`
+or in any other way, and run the same command to go on. If there's no FILE, a new street begins, and
+`--showers` and `--building` choose its first building. Each later one has the next number, and one
+more shower after a win. `street` lists the buildings that have ended, and your stars:
+
+| Star | For |
+|-|-|
+| solved | a win |
+| unaided | a win with no `hint` in that building. `locate` is fine |
+| thrifty | a win in no more duets than Ada's method takes, counting those that wrong checks cost |
+
+A run exits with 2 if `--showers` or `--building` differs from the street's first building. It exits
+with 1 if FILE can't be read or written, isn't a whole street, or is open in another run. An empty
+FILE.lock stays beside FILE, and needn't be copied with it.
 
 ## What's proved
 These hold for any plumbing of 3 to 26 showers with three pipes at each junction. They're about
@@ -73,7 +90,7 @@ only tested.
   and lengths have those delays. The words that announce the verdict are only tested.
 - A hint says to check only when your diagram is right. Its words are only tested.
 - The game ends only by a right answer, `solve`, `quit`, or a wrong answer with no duet left. Closing
-  the input stops the program too.
+  the input stops the program too. In a street, `quit` doesn't end the building.
 
 **No peeking**
 - Until the game ends, a reply depends only on your line, the number of showers, your drawing and
@@ -92,6 +109,22 @@ only tested.
   that it tells you to lay first. If it names one of your junctions, that's the one at that point.
   The text of the lesson, and that advice is given at all, are only tested.
 
+**A street**
+- A street that's reopened from its saved bytes is the one that was left: the same duets, diagram,
+  `undo`, hints taken and stars. Reading the file from the disk is only tested.
+- Nothing is printed until the street has been saved, and a line's reply isn't ready to print until
+  what it changed has been saved too. That a save survives a kill or a power cut is only tested.
+- A building earns `solved` just when a check of the right diagram ended it, `unaided` just when it's
+  solved with no `hint`, and `thrifty` just when it's solved in no more duets than the method takes.
+  Those stars and its duets are recorded, and no later line changes them. Their words and their total
+  are only tested.
+- The next building has the next number, and one more shower after a win, up to 26. It starts with no
+  notes, diagram, `undo` or hint.
+- `street`, `help` and `quit` change nothing, and their replies don't depend on the building that
+  you're in. Until it ends, any other line gets a single game's reply, word for word.
+- The compiler checks that a doorway can't start a second game to learn about the pipes. Its words
+  are only tested.
+
 ## What's only tested
 - Reading commands, passing an edit on to the diagram, `undo`, mending the gap after `cut C`, and
   drawing diagrams.
@@ -101,6 +134,7 @@ only tested.
 - That the duet which a hint suggests is a good one, and that following the hints from the start
   wins within the allowance.
 - That another duet never loses a delay that was deduced.
+- A street's refusals: options that differ, a damaged file, a disk that fails, and a second run.
 
 That a made-up building reaches each shower exactly once, and that a pipe ends only at this
 building's showers, are checked at run time.
