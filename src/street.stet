@@ -82,6 +82,23 @@ pub fn Street.reply(edit self, line: Str) -> Text {
   claim @diary.first == before.first and @diary.ended.size <= before.ended.size + 1
   claim before.ended.size <= @diary.ended.size and @diary.ended[..before.ended.size] == before.ended
 
+  // One ends only when this line ends its game.
+  claim if @diary.ended.size > before.ended.size {
+    any Session.reply(game, typed) returned _ { typed == line and game.is_over() }
+  }
+
+  // When one ends, that game's duets and stars are written down, and the next starts afresh.
+  claim every Session.reply(game, _) returned single {
+    if game.is_over() {
+      @diary.ended.last() is some(outcome)
+        and outcome.address == before.address()
+        and outcome.duets == game.duets_used()
+        and outcome.stars == stars.earned(game)
+        and @session.is_fresh()
+        and result == "{single}\n{stars.sentence(outcome.stars)}\n\n{@doorway()}"
+    }
+  }
+
   if commands.is_street(line) { return @diary.listing() }
   command = commands.parse(line, @session.game.showers()) catch mistake { return mistake.message }
   match command {
