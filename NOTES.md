@@ -44,11 +44,11 @@
   losing, `solve`, `quit` and the end of the input all exit with 0.
 
 ### A street
-- It has five buildings. Each has the number after the one before, or 0 after the largest. It has one
-  more shower after a win, 26 at most, and starts with its own allowance and nothing else.
-- A win earns `solved`. It also earns `unaided` if `hint` wasn't used in that building, and `thrifty`
-  if it took no more duets than Ada's method, counting those that wrong checks cost. A loss or
-  `solve` earns none. Any `hint` counts, whatever it said, and `undo` doesn't take it back.
+- It has five buildings. Each has the number after the one before, or 0 after the largest. It has
+  one more shower after a win, 26 at most, and starts with its own allowance and nothing else.
+- A win earns `solved`. It also earns `unaided` if `hint` wasn't used in that building, and
+  `thrifty` if it took no more duets than Ada's method, counting those that wrong checks cost. A
+  loss or `solve` earns none. Any `hint` counts, whatever it said, and `undo` doesn't take it back.
 - A new street prints the welcome and the doorway. A reopened one prints the doorway, the notes and
   the diagram. A finished one prints only its list, and exits with 0.
 - `street` is free, and lists the buildings that have ended. `quit` gives nothing up.

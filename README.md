@@ -41,10 +41,11 @@ The second command above is the smallest game there is. Your lines are marked wi
     You used 3 of 3 duets, just as many as Ada's own method.
 
 ## A street
-`--street FILE` plays five buildings, and keeps your place in FILE after every line. Stop with `quit`
-or in any other way, and run the same command to go on. If there's no FILE, a new street begins, and
-`--showers` and `--building` choose its first building. Each later one has the next number, and one
-more shower after a win. `street` lists the buildings that have ended, and your stars:
+`--street FILE` plays five buildings, and keeps your place in FILE after every line. Stop with
+`quit` or in any other way, and run the same command to go on. If there's no FILE, a new street
+begins, and `--showers` and `--building` choose its first building. Each later one has the next
+number, and one more shower after a win. `street` lists the buildings that have ended, and your
+stars:
 
 | Star | For |
 |-|-|
@@ -89,8 +90,8 @@ only tested.
   between each two. Names and the order of drawing play no part in that, and only the hidden layout
   and lengths have those delays. The words that announce the verdict are only tested.
 - A hint says to check only when your diagram is right. Its words are only tested.
-- The game ends only by a right answer, `solve`, `quit`, or a wrong answer with no duet left. Closing
-  the input stops the program too. In a street, `quit` doesn't end the building.
+- The game ends only by a right answer, `solve`, `quit`, or a wrong answer with no duet left.
+  Closing the input stops the program too. In a street, `quit` doesn't end the building.
 
 **No peeking**
 - Until the game ends, a reply depends only on your line, the number of showers, your drawing and
@@ -114,12 +115,12 @@ only tested.
   `undo`, hints taken and stars. Reading the file from the disk is only tested.
 - Nothing is printed until the street has been saved, and a line's reply isn't ready to print until
   what it changed has been saved too. That a save survives a kill or a power cut is only tested.
-- A building earns `solved` just when a check of the right diagram ended it, `unaided` just when it's
-  solved with no `hint`, and `thrifty` just when it's solved in no more duets than the method takes.
-  Those stars and its duets are recorded, and no later line changes them. Their words and their total
-  are only tested.
-- The next building has the next number, and one more shower after a win, up to 26. It starts with no
-  notes, diagram, `undo` or hint.
+- A building earns `solved` just when a check of the right diagram ended it, `unaided` just when
+  it's solved with no `hint`, and `thrifty` just when it's solved in no more duets than the method
+  takes. Those stars and its duets are recorded, and no later line changes them. Their words and
+  their total are only tested.
+- The next building has the next number, and one more shower after a win, up to 26. It starts with
+  no notes, diagram, `undo` or hint.
 - `street`, `help` and `quit` change nothing, and their replies don't depend on the building that
   you're in. Until it ends, any other line gets a single game's reply, word for word.
 - The compiler checks that a doorway can't start a second game to learn about the pipes. Its words
