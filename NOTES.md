@@ -1,8 +1,11 @@
 # Notes
 
 ## Open questions
-- Should a finished street that can't be written still show its list? Here it's refused, like any
-  other FILE that can't be written, though nothing would be written to it.
+- Should `street` drop `thrifty` as soon as I pass Ada's count, even where that breaks rule 9? Her
+  count depends on the pipes. With five showers, buildings 1068 and 2002 give the same delays for
+  `a b`, `a c`, `a d`, `b c`, `b d`, `b e`, `c d` and `d e`, and she takes 8 duets in one and 7 in
+  the other. The line would tell them apart for free. Here rule 9 wins: `thrifty` drops out only
+  once my own notes show that it's lost, so it can be listed and then not be earned.
 
 ## What must always hold
 1. Every delay that I'm told is the exact sum of the pipes on the only path between the two showers.
@@ -17,6 +20,8 @@
    diagram, `undo`, hints taken and stars are as if I'd never left.
 8. A building's stars follow the rules below, and never change once it has ended.
 9. Until a building ends, the street tells me no more about its pipes than a single game would.
+10. A star that I can still earn is never left out of those that `street` says are in reach.
+11. Asking for `street` changes nothing, and it gives the same reply after I stop and reopen.
 
 ## Other rules
 - Three pipes meet at every junction, and the player is told so.
@@ -51,11 +56,22 @@
   loss or `solve` earns none. Any `hint` counts, whatever it said, and `undo` doesn't take it back.
 - A new street prints the welcome and the doorway. A reopened one prints the doorway, the notes and
   the diagram. A finished one prints only its list, and exits with 0.
-- `street` is free, and lists the buildings that have ended. `quit` gives nothing up.
+- `street` is free, and isn't a hint. It lists the buildings that have ended, then the one that I'm
+  in, with its duets so far and the stars in reach, and then the total of those that are earned.
+- `solved` is always in reach, and `unaided` is until I use `hint`. `thrifty` is until I've used
+  more duets than Ada could take in any layout that my notes leave open. A tie keeps it, and once
+  it's gone it stays gone. If the notes settle the pipes, or hold all her duets, that's her true
+  count.
+- A layout is ruled out by comparing Ada's and three others' delays, heard or deduced. That misses
+  some, such as those that need a pipe of over 9 beats. Where more than 1,000 are open for the first
+  showers, which takes a building of nine or more, Ada is allowed her worst case for the rest. Both
+  can only keep `thrifty` listed for longer.
+- `quit` gives nothing up.
 - FILE is made before the welcome, and what a line changes is kept before its reply is shown. A run
   that's killed between the two has made the move, and that reply isn't shown later.
 - A refusal goes to standard error, and leaves FILE as it was. It exits with 2 if `--showers` or
   `--building` differs from the street's first building. It exits with 1 if FILE can't be read or
   written, isn't a whole street, or is open in another run. In mid-game, that line gets no reply.
+  A finished street that can't be written is refused too.
 - FILE alone holds the street. An empty FILE.lock stays beside it, to keep a second run out. If FILE
   is a symbolic link, that's beside the file that it leads to.
