@@ -153,7 +153,7 @@ fn new_delays(known: Notebook, showers: ShowerCount) -> List<Duet> {
 }
 
 // The duets that were heard, and then each delay that follows from them.
-fn deduce(notes: Notebook, showers: ShowerCount) -> Notebook {
+pub fn deduce(notes: Notebook, showers: ShowerCount) -> Notebook {
   claim result.duets.starts_with(notes.duets)
   claim every building: Plumbing {
     if notes.is_true_of(building) {

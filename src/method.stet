@@ -44,14 +44,14 @@ fn tip_count(pipe: Pipe) -> Int {
 }
 
 // Returns the branch that has more showers, and then the other.
-fn crowded_first(left: Pipe, right: Pipe) -> (read Pipe, read Pipe) {
+pub fn crowded_first(left: Pipe, right: Pipe) -> (read Pipe, read Pipe) {
   if tip_count(left) >= tip_count(right) { (left, right) } else { (right, left) }
 }
 
 // Follows the more crowded branch at each junction. Returns the shower there, and how far it is.
-fn best_partner(pipe: Pipe) -> (Shower, Int) {
-  proved require is_tree(pipe)
-  claim result.0 == crowded_tip(pipe) and result.1 == fork_depth(pipe, result.0, result.0)
+pub fn best_partner(pipe: Pipe) -> (Shower, Int) {
+  claim result.0 == crowded_tip(pipe)
+  claim if is_tree(pipe) { result.1 == fork_depth(pipe, result.0, result.0) }
   decreases tips(pipe)
 
   match pipe.end {

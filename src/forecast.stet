@@ -1,0 +1,80 @@
+// The most duets that the program's method can take in a building, for all that the notes show.
+//
+// Its true count depends on the hidden layout, so it would give some of that away. This has only
+// the notes to go on. It places the showers as the method does, in every way that they leave open.
+import ./deduction
+import ./method { allowance, best_partner, crowded_first }
+import ./notebook { Notebook }
+import ./plumbing { Pipe, Shower, ShowerCount, first_shower }
+
+// A layout that the method may come to, and the duets that it takes to get there. Lengths make no
+// difference to that, so each pipe here has one beat.
+data Route { layout: Pipe, duets: Int }
+
+fn tip(shower: Shower) -> Pipe { Pipe { beats: 1, end: :shower(shower) } }
+
+fn fork(left: Pipe, right: Pipe) -> Pipe { Pipe { beats: 1, end: :junction(left, right) } }
+
+// How long it takes `a` to sing with `b`, and then `c` with the first shower.
+fn pairing(known: Notebook, a: Shower, b: Shower, c: Shower) -> Int? {
+  (try known.delay(a, b)) + (try known.delay(first_shower, c))
+}
+
+// Whether the ways down to `a` and `b` may go on together, after the way to `c` has left them. If
+// they do, theirs is the shortest of the three pairings, and the two others tie.
+fn may_stay_together(known: Notebook, a: Shower, b: Shower, c: Shower) -> Bool {
+  match (pairing(known, a, b, c), pairing(known, a, c, b), pairing(known, b, c, a)) {
+    (some(own), some(other), _) | (some(own), _, some(other)) => own < other
+    (none, some(one), some(other)) => one == other
+    else => true
+  }
+}
+
+// Each place where the newcomer may join this layout, with the duets that its partners then sing.
+fn placings(layout: Pipe, newcomer: Shower, known: Notebook) -> List<Route> {
+  on_top = Route { layout: fork(layout, tip(newcomer)), duets: 1 }
+  :junction(left, right) = layout.end else return [on_top]
+  (crowded, other) = crowded_first(left, right)
+  (partner, next_partner) = (best_partner(crowded).0, best_partner(other).0)
+  var found = List<Route>()
+  if may_stay_together(known, partner, next_partner, newcomer) { found.push(on_top) }
+
+  if may_stay_together(known, partner, newcomer, next_partner) {
+    for below in placings(crowded, newcomer, known) {
+      found.push(Route { layout: fork(below.layout, other), duets: below.duets })
+    }
+  }
+
+  if may_stay_together(known, next_partner, newcomer, partner) {
+    for below in placings(other, newcomer, known) {
+      found.push(Route { layout: fork(crowded, below.layout), duets: 1 + below.duets })
+    }
+  }
+
+  found
+}
+
+// Layouts multiply with each shower that the notes say little about. Seven showers have 945.
+const most_routes = 1000
+
+pub fn most_duets(notes: Notebook, showers: ShowerCount) -> Int {
+  known = deduction.deduce(notes, showers)
+  var routes: List<Route> = [Route { layout: tip(1), duets: 1 }]
+  for newcomer in 2..showers {
+    // With too many to follow, allow for the method's worst case from here on.
+    if routes.size > most_routes {
+      return longest(routes) + allowance(showers) - allowance(newcomer)
+    }
+
+    // The newcomer sings with the first shower, and then with its partners.
+    routes = routes.flat_map(route => placings(route.layout, newcomer, known).map(placed => {
+      Route { layout: placed.layout, duets: route.duets + 1 + placed.duets }
+    }))
+  }
+
+  longest(routes)
+}
+
+fn longest(routes: [Route]) -> Int {
+  routes.map(route => route.duets).max() else panic("true notes leave the true layout open")
+}
