@@ -42,12 +42,24 @@ pub fn Diary.address(self) -> Address {
 
 pub fn Diary.is_finished(self) -> Bool { @ended.size == doors }
 
-pub fn Diary.listing(self) -> Text {
+// How the player is doing in a building that hasn't ended.
+pub data Standing { duets: Size, in_reach: List<Star> }
+
+fn door_summary(index: Int, address: Address, duets: Size) -> Text {
+  building = "building {address.number}, {address.showers} showers"
+  "Door {index + 1}: {building}, {duets.with_noun("duet", "duets")}"
+}
+
+// A finished street has no open building.
+pub fn Diary.listing(self, open: Standing?) -> Text {
   var text = ""
   for index, Outcome { address, duets, stars: earned } in @ended {
-    building = "building {address.number}, {address.showers} showers"
-    used = duets.with_noun("duet", "duets")
-    text.add("Door {index + 1}: {building}, {used}. {stars.sentence(earned)}\n")
+    text.add("{door_summary(index, address, duets)}. {stars.sentence(earned)}\n")
+  }
+
+  if open is some(Standing { duets, in_reach }) {
+    summary = door_summary(@ended.size, @address(), duets)
+    text.add("{summary} so far. In reach: {stars.names(in_reach)}.\n")
   }
 
   "{text}{@ended.sum(outcome => outcome.stars.size)} of {doors * Star.all.size} stars."

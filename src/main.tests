@@ -212,6 +212,7 @@ test "a whole street is played in three sittings, and then only listed" with sce
         Ada, Bo and Cleo.
       Three stars for a win with no hints, in no more duets than Ada takes.
 
+      Door 1: building 2, 3 showers, 0 duets so far. In reach: solved, unaided, thrifty.
       0 of 15 stars.
 
       Ada sings, and Bo joins in 10 beats later. 2 duets left.
@@ -308,6 +309,7 @@ test "a whole street is played in three sittings, and then only listed" with sce
 
       Door 1: building 2, 3 showers, 3 duets. Stars: solved, unaided, thrifty.
       Door 2: building 3, 4 showers, 5 duets. Stars: solved, thrifty.
+      Door 3: building 4, 5 showers, 0 duets so far. In reach: solved, unaided, thrifty.
       5 of 15 stars.
 
       Ada sings, and Bo joins in 27 beats later. 8 duets left.

@@ -1,4 +1,7 @@
 // The stars that a building earns in a street.
+import ./forecast
+import ./notebook { Notebook }
+import ./plumbing { ShowerCount }
 import ./session { Session }
 
 pub type Star = solved | unaided | thrifty
@@ -23,7 +26,18 @@ pub fn earned(ended: Session) -> List<Star> {
   stars
 }
 
+// The stars that the player isn't known to have lost. Ada's true count would say something about
+// the pipes, so this is given only what the player knows.
+pub fn in_reach(notes: Notebook, showers: ShowerCount, is_hinted: Bool) -> List<Star> {
+  var stars: List<Star> = [:solved]
+  if not is_hinted { stars.push(:unaided) }
+  if notes.duets.size <= forecast.most_duets(notes, showers) { stars.push(:thrifty) }
+  stars
+}
+
+pub fn names(stars: [Star]) -> Text { stars.map(star => "{star.name}").join(", ") }
+
 pub fn sentence(stars: [Star]) -> Text {
   if stars.is_empty() { return "Stars: none." }
-  "Stars: {stars.map(star => "{star.name}").join(", ")}."
+  "Stars: {names(stars)}."
 }

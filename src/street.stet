@@ -2,7 +2,7 @@
 part proofs/street
 
 import ./commands
-import ./diary { Address, Diary, Outcome, doors }
+import ./diary { Address, Diary, Outcome, Standing, doors }
 import ./neighbors
 import ./session { Session }
 import ./stars
@@ -65,13 +65,22 @@ fn Street.doorway(self) -> Text {
   // A second game in this building could be ended, to learn its pipes or Ada's score.
   claim never uses Session.new
 
-  if @diary.is_finished() { return "{@diary.listing()}\nThat's the whole street." }
+  if @diary.is_finished() { return "{@diary.listing(none)}\nThat's the whole street." }
   Address { number, showers } = @diary.address()
   """
     Door {@diary.ended.size + 1} of {doors}: building {number}, with {@session.duets_left()}
       {neighbors.everyone(showers)}.
     Three stars for a win with no hints, in no more duets than Ada takes.
     """
+}
+
+// The reply to `street`.
+fn Street.listing(self) -> Text {
+  claim never uses Session.new
+
+  game = @session.game
+  in_reach = stars.in_reach(game.choir.notebook, game.showers(), @session.is_hinted)
+  @diary.listing(Standing { duets: @session.duets_used(), in_reach })
 }
 
 pub fn Street.reply(edit self, line: Str) -> Text {
@@ -99,7 +108,7 @@ pub fn Street.reply(edit self, line: Str) -> Text {
     }
   }
 
-  if commands.is_street(line) { return @diary.listing() }
+  if commands.is_street(line) { return @listing() }
   command = commands.parse(line, @session.game.showers()) catch mistake { return mistake.message }
   match command {
     :help => "{commands.help}\n{commands.street_help}"

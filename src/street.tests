@@ -1,5 +1,6 @@
 import ./answer
 import ./buildings { BuildingNumber }
+import ./forecast
 import ./neighbors { name }
 import ./plumbing { ShowerCount }
 
@@ -35,8 +36,11 @@ test "a win gains its stars, and the next doorway follows, with one more shower"
     Three stars for a win with no hints, in no more duets than Ada takes.
     """
 
-  expect street.reply(" Street ")
-    == "Door 1: building 2, 3 showers, 1 duet. Stars: solved, thrifty.\n2 of 15 stars."
+  expect street.reply(" Street ") == """
+    Door 1: building 2, 3 showers, 1 duet. Stars: solved, thrifty.
+    Door 2: building 3, 4 showers, 0 duets so far. In reach: solved, unaided, thrifty.
+    2 of 15 stars.
+    """
 }
 
 test "the next building starts with no notes, diagram, undo or hint" {
@@ -80,9 +84,35 @@ test "only a street has the street command, and help about it" {
     expect help.contains("\n  {word} ") and not game.reply("help").contains(word)
   }
 
-  expect street.reply("street") == "0 of 15 stars."
+  expect help.contains("duets so far") and not game.reply("help").contains("duets so far")
+  expect street.reply("street") == """
+    Door 1: building 2, 3 showers, 0 duets so far. In reach: solved, unaided, thrifty.
+    0 of 15 stars.
+    """
+
   expect street.reply("street 1") == game.reply("street")
   expect game.reply("street").starts_with("That isn't a command.")
+}
+
+test "the stars in reach don't tell apart two buildings that have sounded the same" {
+  var slow = street_from(1068, 5), quick = street_from(2002, 5)
+  for line in ["a b", "a c", "a d", "b c", "b d", "b e", "c d", "d e"] {
+    expect slow.reply(line) == quick.reply(line)
+  }
+
+  rest = "5 showers, 8 duets so far. In reach: solved, unaided, thrifty.\n0 of 15 stars."
+  expect slow.reply("street") == "Door 1: building 1068, {rest}"
+  expect quick.reply("street") == "Door 1: building 2002, {rest}"
+  expect slow.win().contains("just as many as Ada's own method.\nStars: solved, unaided, thrifty.")
+  expect quick.win().contains("Ada's own method takes 7.\nStars: solved, unaided.")
+}
+
+test "after Ada's own duets, one more loses thrifty" {
+  var street = street_from(1, 5)
+  _ = street.say(["a b", "a c", "b c", "a d", "b d", "a e", "b e", "e b"])
+  expect street.reply("street").contains("7 duets so far. In reach: solved, unaided, thrifty.\n")
+  _ = street.reply("c e")
+  expect street.reply("street").contains("8 duets so far. In reach: solved, unaided.\n")
 }
 
 fn Street.reopened(self) -> Street { Street.reopen(@diary) else panic("its moves were real") }
@@ -147,8 +177,17 @@ test "a street that's reopened after every line goes just as one that's never le
       expect left.reply(line) == stayed.reply(line)
       left = left.reopened()
       expect left.welcome_back() == stayed.welcome_back() and left.diary == stayed.diary
+      if not left.is_over() { expect left.reply("street") == stayed.listing() }
     }
   }
+}
+
+// Ada's count, as a single game tells it to a player who gives up.
+fn adas_count(here: Address) -> Int {
+  var game = Session(here.number, here.showers)
+  said = game.reply("solve")
+  (_, some(rest)) = said.cut_text("That took ") else panic("it gives her count")
+  rest.cut(' ').0.to_int() else panic("that's a number")
 }
 
 // The model is a single game for each building, with the stars read from what that game says.
@@ -193,7 +232,17 @@ test "each building plays as a single game does, and its stars go by the words o
         expect said == alone
       }
 
-      expect street.reply("street") == "{listed}{total} of 15 stars."
+      // Past Ada's count, it's for the notes to show that thrifty is lost.
+      notes = game.game.choir.notebook
+      so_far = notes.duets.size
+      var open = "Door {door}: building {here.number}, {here.showers} showers, "
+      open.add("{so_far} duet{if so_far == 1 { "" } else { "s" }} so far. In reach: solved")
+      if not is_hinted { open.add(", unaided") }
+      if so_far <= adas_count(here) or so_far <= forecast.most_duets(notes, here.showers) {
+        open.add(", thrifty")
+      }
+
+      expect street.reply("street") == "{listed}{open}.\n{total} of 15 stars."
     }
   }
 }

@@ -30,10 +30,14 @@ pub fn plays_as_one_game(edit walk: Street, edit alone: Session, line: Str) -> P
   before = copy walk.diary
   said = walk.reply(line)
 
-  // The street's own commands change nothing, and their replies don't depend on this building.
+  // The street's own commands change nothing. All that their replies take from this building is its
+  // size, the player's notes and whether there was a hint.
   command: commands.Command? = commands.parse(line, alone.game.showers()) catch _ { none }
   if commands.is_street(line) or command is some(:help | :quit) {
-    own = [before.listing(), "{commands.help}\n{commands.street_help}", "Your place is kept."]
+    notes = alone.game.choir.notebook
+    in_reach = stars.in_reach(notes, alone.game.showers(), alone.is_hinted)
+    listing = before.listing(Standing { duets: notes.duets.size, in_reach })
+    own = [listing, "{commands.help}\n{commands.street_help}", "Your place is kept."]
     return proof_only(own.has(said) and walk.diary == before and identical(walk.session, alone))
   }
 
