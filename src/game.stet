@@ -113,6 +113,7 @@ pub fn Game.rehearse(self) -> Rehearsal {
   proved require @is_over
   claim is_same_layout(result.found.trunk, @hidden.trunk)
   claim result.notes.duets.size <= @choir.allowance
+  claim result.notes.duets.size <= method.duets_for(@showers(), @hidden.trunk)
 
   var singers = Choir(@hidden, @choir.allowance)
   found = method.solve(edit singers) catch _ {

@@ -8,7 +8,7 @@
 //
 // The partner is always at the end of the more crowded branches, so each try at least halves the
 // showers that are left to try. That's what keeps the method within the allowance.
-part proofs/method
+part proofs/method, proofs/count
 
 import ./choir { Choir }
 import ./plumbing {
@@ -71,6 +71,11 @@ fn place(pipe: Pipe, newcomer: Shower, depth: Int, edit choir: Choir) -> Pipe {
   claim choir.truth() == old choir.truth()
   claim choir.duets_left() >= old choir.duets_left() - most_partners(tips(pipe))
   claim if fails { old choir.duets_left() < most_partners(tips(pipe)) }
+  claim if succeeds {
+    bare(result) == grown(bare(pipe), newcomer, truth)
+      and choir.duets_left() >= old choir.duets_left() - tries(bare(pipe), newcomer, truth)
+  }
+
   decreases (tips(pipe), 1)
 
   (partner, partner_depth) = best_partner(pipe)
@@ -89,9 +94,15 @@ fn branch_off(pipe: Pipe, newcomer: Shower, depth: Int, fork: Int, edit choir: C
   claim choir.truth() == old choir.truth()
   claim choir.duets_left() >= old choir.duets_left() - (most_partners(tips(pipe)) - 1)
   claim if fails { old choir.duets_left() < most_partners(tips(pipe)) - 1 }
+  claim if succeeds {
+    bare(result) == grown(bare(pipe), newcomer, truth)
+      and choir.duets_left() >= old choir.duets_left() - (tries(bare(pipe), newcomer, truth) - 1)
+  }
+
   decreases (tips(pipe), 0)
 
   proof forks_above_both(truth, crowded_tip(pipe), newcomer)
+  proof overshoots_by(pipe, newcomer, depth, fork, truth)
   if fork < pipe.beats {
     prove 1 <= fork < depth  // So both new pipes have a length.
     rest = Pipe { beats: pipe.beats - fork, end: copy pipe.end }
@@ -128,12 +139,17 @@ pub fn solve(edit choir: Choir) -> Plumbing {
   }
 
   claim choir.truth() == old choir.truth()
+  claim if succeeds {
+    choir.duets_left() >= old choir.duets_left() - duets_for(choir.showers(), choir.truth().trunk)
+  }
 
   spec truth = (old choir).truth().trunk
   var trunk = Pipe { beats: choir.sing(first_shower, 1), end: :shower(1) }
   for newcomer in 2..choir.showers() {
     invariant joins(trunk, newcomer) and tips(trunk) == newcomer - 1 and fits(trunk, 0, truth)
     invariant choir.duets_left() >= old choir.duets_left() - most_duets(newcomer)
+    invariant bare(trunk) == layout_of(newcomer, truth)
+    invariant choir.duets_left() >= old choir.duets_left() - duets_for(newcomer, truth)
 
     proof from_first_shower(truth, newcomer)
     depth = choir.sing(first_shower, newcomer)
