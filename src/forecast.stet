@@ -2,10 +2,14 @@
 //
 // Its true count depends on the hidden layout, so it would give some of that away. This has only
 // the notes to go on. It places the showers as the method does, in every way that they leave open.
+part proofs/forecast
+
 import ./deduction
 import ./method { allowance, best_partner, crowded_first }
 import ./notebook { Notebook }
-import ./plumbing { Pipe, Shower, ShowerCount, first_shower }
+import ./plumbing {
+  Pipe, Plumbing, Shower, ShowerCount, feeds, first_shower, fork_depth, path_beats,
+}
 
 // A layout that the method may come to, and the duets that it takes to get there. Lengths make no
 // difference to that, so each pipe here has one beat.
@@ -23,6 +27,14 @@ fn pairing(known: Notebook, a: Shower, b: Shower, c: Shower) -> Int? {
 // Whether the ways down to `a` and `b` may go on together, after the way to `c` has left them. If
 // they do, theirs is the shortest of the three pairings, and the two others tie.
 fn may_stay_together(known: Notebook, a: Shower, b: Shower, c: Shower) -> Bool {
+  claim every building: Plumbing {
+    if known.is_true_of(building) and stay_together(building.trunk, a, b, c) { result }
+  } by {
+    pairings_differ_by_forks(building, a, b, c)
+    pairings_differ_by_forks(building, a, c, b)
+    pairings_differ_by_forks(building, b, c, a)
+  }
+
   match (pairing(known, a, b, c), pairing(known, a, c, b), pairing(known, b, c, a)) {
     (some(own), some(other), _) | (some(own), _, some(other)) => own < other
     (none, some(one), some(other)) => one == other
@@ -32,23 +44,33 @@ fn may_stay_together(known: Notebook, a: Shower, b: Shower, c: Shower) -> Bool {
 
 // Each place where the newcomer may join this layout, with the duets that its partners then sing.
 fn placings(layout: Pipe, newcomer: Shower, known: Notebook) -> List<Route> {
+  claim every building: Plumbing {
+    if known.is_true_of(building) and is_newcomer(newcomer, layout, building.trunk) {
+      any route in result {
+        route.layout == method.grown(layout, newcomer, building.trunk)
+          and route.duets == method.tries(layout, newcomer, building.trunk)
+      }
+    }
+  }
+
   on_top = Route { layout: fork(layout, tip(newcomer)), duets: 1 }
   :junction(left, right) = layout.end else return [on_top]
   (crowded, other) = crowded_first(left, right)
   (partner, next_partner) = (best_partner(crowded).0, best_partner(other).0)
+  proof goes_one_way(partner, next_partner, newcomer)
   var found = List<Route>()
   if may_stay_together(known, partner, next_partner, newcomer) { found.push(on_top) }
 
   if may_stay_together(known, partner, newcomer, next_partner) {
-    for below in placings(crowded, newcomer, known) {
-      found.push(Route { layout: fork(below.layout, other), duets: below.duets })
-    }
+    found += placings(crowded, newcomer, known).map(below => {
+      Route { layout: fork(below.layout, other), duets: below.duets }
+    })
   }
 
   if may_stay_together(known, next_partner, newcomer, partner) {
-    for below in placings(other, newcomer, known) {
-      found.push(Route { layout: fork(crowded, below.layout), duets: 1 + below.duets })
-    }
+    found += placings(other, newcomer, known).map(below => {
+      Route { layout: fork(crowded, below.layout), duets: 1 + below.duets }
+    })
   }
 
   found
@@ -58,11 +80,24 @@ fn placings(layout: Pipe, newcomer: Shower, known: Notebook) -> List<Route> {
 const most_routes = 1000
 
 pub fn most_duets(notes: Notebook, showers: ShowerCount) -> Int {
+  claim every building: Plumbing {
+    if notes.is_true_of(building) and building.showers == showers {
+      result >= method.duets_for(showers, building.trunk)
+    }
+  }
+
   known = deduction.deduce(notes, showers)
   var routes: List<Route> = [Route { layout: tip(1), duets: 1 }]
   for newcomer in 2..showers {
+    invariant every building: Plumbing {
+      if notes.is_true_of(building) and building.showers == showers {
+        has_true_route(routes, newcomer, building.trunk)
+      }
+    }
+
     // With too many to follow, allow for the method's worst case from here on.
     if routes.size > most_routes {
+      proof rest_is_within_worst_case(newcomer, showers)
       return longest(routes) + allowance(showers) - allowance(newcomer)
     }
 
@@ -76,5 +111,7 @@ pub fn most_duets(notes: Notebook, showers: ShowerCount) -> Int {
 }
 
 fn longest(routes: [Route]) -> Int {
+  claim every route in routes { route.duets <= result }
+
   routes.map(route => route.duets).max() else panic("true notes leave the true layout open")
 }

@@ -22,19 +22,19 @@ spec fn crowded_tip(pipe: Pipe) -> Shower {
 }
 
 // The most duets that it takes to place this many showers.
-spec fn most_duets(placed: Int) -> Int {
+pub spec fn most_duets(placed: Int) -> Int {
   if placed <= 2 or placed > plumbing.max_showers { return 1 }
   most_duets(placed - 1) + 1 + most_partners(placed - 2)
 }
 
 // Facts about any plumbing.
 
-proof fn from_first_shower(truth: Pipe, a: Shower) {
+pub proof fn from_first_shower(truth: Pipe, a: Shower) {
   require not feeds(truth, first_shower)
   claim path_beats(truth, first_shower, a) == fork_depth(truth, a, a)
 }
 
-proof fn forks_either_way(truth: Pipe, a: Shower, b: Shower) {
+pub proof fn forks_either_way(truth: Pipe, a: Shower, b: Shower) {
   claim fork_depth(truth, a, b) == fork_depth(truth, b, a)
 }
 
@@ -46,7 +46,7 @@ proof fn forks_above_both(truth: Pipe, a: Shower, b: Shower) {
 
 // One of three showers leaves the other two first. So two of their forks are the same junction, and
 // the third is further down.
-proof fn one_leaves_first(truth: Pipe, a: Shower, b: Shower, c: Shower) {
+pub proof fn one_leaves_first(truth: Pipe, a: Shower, b: Shower, c: Shower) {
   require is_tree(truth), feeds(truth, a), feeds(truth, b), feeds(truth, c), a != c
 
   spec ab = fork_depth(truth, a, b)
