@@ -1,4 +1,6 @@
 // The stars that a building earns in a street.
+part proofs/stars
+
 import ./forecast
 import ./notebook { Notebook }
 import ./plumbing { ShowerCount }
@@ -29,6 +31,11 @@ pub fn earned(ended: Session) -> List<Star> {
 // The stars that the player isn't known to have lost. Ada's true count would say something about
 // the pipes, so this is given only what the player knows.
 pub fn in_reach(notes: Notebook, showers: ShowerCount, is_hinted: Bool) -> List<Star> {
+  claim result.has(:solved)
+  claim result.has(:unaided) == not is_hinted
+  claim result.has(:thrifty) == (notes.duets.size <= forecast.most_duets(notes, showers))
+  claim every at in 1..result.size { Int(result[at - 1]) < Int(result[at]) }
+
   var stars: List<Star> = [:solved]
   if not is_hinted { stars.push(:unaided) }
   if notes.duets.size <= forecast.most_duets(notes, showers) { stars.push(:thrifty) }

@@ -108,6 +108,9 @@ pub fn Street.reply(edit self, line: Str) -> Text {
     }
   }
 
+  // Asking for `street` changes nothing.
+  claim if commands.is_street(line) { identical(self, old self) and result == @listing() }
+
   if commands.is_street(line) { return @listing() }
   command = commands.parse(line, @session.game.showers()) catch mistake { return mistake.message }
   match command {

@@ -9,7 +9,8 @@ fn replayed(address: Address, moves: [Text]) -> Session {
   session
 }
 
-// A street always reopens from its diary, with the same duets, diagram, undo, hints and stars.
+// A street always reopens from its diary, with the same duets, diagram, undo, hints and stars,
+// and the same reply to `street`.
 pub proof fn reopens_the_same(left: Street) {
   claim if replayed(left.diary.address(), left.diary.moves) returns _
       and Street.reopen(left.diary) returns reopened {
@@ -17,6 +18,7 @@ pub proof fn reopens_the_same(left: Street) {
       and back.diary == left.diary
       and identical(back.session, left.session)
       and not back.has_quit
+      and back.listing() == left.listing()
   }
 }
 
@@ -37,8 +39,13 @@ pub fn plays_as_one_game(edit walk: Street, edit alone: Session, line: Str) -> P
     notes = alone.game.choir.notebook
     in_reach = stars.in_reach(notes, alone.game.showers(), alone.is_hinted)
     listing = before.listing(Standing { duets: notes.duets.size, in_reach })
-    own = [listing, "{commands.help}\n{commands.street_help}", "Your place is kept."]
-    return proof_only(own.has(said) and walk.diary == before and identical(walk.session, alone))
+    is_own_reply = if commands.is_street(line) {
+      said == listing
+    } else {
+      said == "{commands.help}\n{commands.street_help}" or said == "Your place is kept."
+    }
+
+    return proof_only(is_own_reply and walk.diary == before and identical(walk.session, alone))
   }
 
   // Any other line gets the game's reply, word for word, until the building ends.
