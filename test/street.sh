@@ -69,3 +69,14 @@ expect_text 'with 1 duet left.' out
 expect_text 'Ada ─1─ Bo' out
 expect_text 'Door 1: building 9223372036854775807, 26 showers, 24 duets. Stars: none.' out
 expect_text 'Door 5: building 3, 26 showers, 0 duets. Stars: none.' out
+
+# In the largest building, thrifty is in reach before each of Ada's own duets and after her last.
+# Then one more duet loses it.
+echo solve | "$PROGRAM" -s 26 -b 1 |
+  awk '/ from Ada\.$/ { newcomer = $1; print "Ada", newcomer }
+    /^  [0-9]+ from / { sub(/\./, "", $3); print $3, newcomer }' > duets
+count=$(($(wc -l < duets)))
+{ echo street; awk '{ print; print "street" }' duets; } | "$PROGRAM" --street reach -s 26 -b 1 > out
+[ "$(grep -c 'In reach: solved, unaided, thrifty\.$' out)" = $((count + 1)) ]
+printf 'd z\nstreet\n' | "$PROGRAM" --street reach > out
+expect_text "26 showers, $((count + 1)) duets so far. In reach: solved, unaided." out
