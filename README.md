@@ -44,14 +44,23 @@ The second command above is the smallest game there is. Your lines are marked wi
 `--street FILE` plays five buildings, and keeps your place in FILE after every line. Stop with
 `quit` or in any other way, and run the same command to go on. If there's no FILE, a new street
 begins, and `--showers` and `--building` choose its first building. Each later one has the next
-number, and one more shower after a win. `street` lists the buildings that have ended, and your
-stars:
+number, and one more shower after a win. A building has three stars:
 
 | Star | For |
 |-|-|
 | solved | a win |
 | unaided | a win with no `hint` in that building. `locate` is fine |
 | thrifty | a win in no more duets than Ada's method takes, counting those that wrong checks cost |
+
+`street` lists the buildings that have ended, the one that you're in, and the stars earned so far:
+
+    Door 1: building 2, 3 showers, 3 duets. Stars: solved, unaided, thrifty.
+    Door 2: building 3, 4 showers, 2 duets so far. In reach: solved, thrifty.
+    3 of 15 stars.
+
+How many duets Ada takes depends on the hidden pipes, so `thrifty` stays in reach until your own
+notes show that you've used more. While they leave the layout open, it can be listed though it's
+lost. NOTES.md has the details.
 
 A run exits with 2 if `--showers` or `--building` differs from the street's first building. It exits
 with 1 if FILE can't be read or written, isn't a whole street, or is open in another run. An empty
@@ -112,7 +121,8 @@ only tested.
 
 **A street**
 - A street that's reopened from its saved bytes is the one that was left: the same duets, diagram,
-  `undo`, hints taken and stars. Reading the file from the disk is only tested.
+  `undo`, hints taken and stars, and the same reply to `street`. Reading the file from the disk is
+  only tested.
 - Nothing is printed until the street has been saved, and a line's reply isn't ready to print until
   what it changed has been saved too. That a save survives a kill or a power cut is only tested.
 - A building earns `solved` just when a check of the right diagram ended it, `unaided` just when
@@ -121,10 +131,14 @@ only tested.
   their total are only tested.
 - The next building has the next number, and one more shower after a win, up to 26. It starts with
   no notes, diagram, `undo` or hint.
-- `street`, `help` and `quit` change nothing, and their replies don't depend on the building that
-  you're in. Until it ends, any other line gets a single game's reply, word for word.
-- The compiler checks that a doorway can't start a second game to learn about the pipes. Its words
-  are only tested.
+- Each star that a building ends with was in reach at every point before. `solved` always is, and
+  `unaided` is just until a `hint`. That `thrifty` drops out when your notes show that it's lost is
+  only tested, and so are the line's words.
+- `street`, `help` and `quit` change nothing. Of the building that you're in, `street` uses only its
+  number and size, your notes and whether you took a hint, and the two others use nothing. Until it
+  ends, any other line gets a single game's reply, word for word.
+- The compiler checks that neither a doorway nor `street` can start a second game to learn about the
+  pipes. A doorway's words are only tested.
 
 ## What's only tested
 - Reading commands, passing an edit on to the diagram, `undo`, mending the gap after `cut C`, and
@@ -134,7 +148,7 @@ only tested.
 - That no line crashes the game.
 - That the duet which a hint suggests is a good one, and that following the hints from the start
   wins within the allowance.
-- That another duet never loses a delay that was deduced.
+- That another duet never loses a delay that was deduced, or brings `thrifty` back into reach.
 - A street's refusals: options that differ, a damaged file, a disk that fails, and a second run.
 
 That a made-up building reaches each shower exactly once, and that a pipe ends only at this
