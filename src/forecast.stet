@@ -31,8 +31,6 @@ fn may_stay_together(known: Notebook, a: Shower, b: Shower, c: Shower) -> Bool {
     if known.is_true_of(building) and stay_together(building.trunk, a, b, c) { result }
   } by {
     pairings_differ_by_forks(building, a, b, c)
-    pairings_differ_by_forks(building, a, c, b)
-    pairings_differ_by_forks(building, b, c, a)
   }
 
   match (pairing(known, a, b, c), pairing(known, a, c, b), pairing(known, b, c, a)) {

@@ -148,6 +148,8 @@ pub fn solve(edit choir: Choir) -> Plumbing {
   for newcomer in 2..choir.showers() {
     invariant joins(trunk, newcomer) and tips(trunk) == newcomer - 1 and fits(trunk, 0, truth)
     invariant choir.duets_left() >= old choir.duets_left() - most_duets(newcomer)
+
+    // The layout so far decides how many duets the next newcomer takes.
     invariant bare(trunk) == layout_of(newcomer, truth)
     invariant choir.duets_left() >= old choir.duets_left() - duets_for(newcomer, truth)
 

@@ -72,8 +72,4 @@ proof fn overshoots_by(pipe: Pipe, newcomer: Shower, depth: Int, fork: Int, trut
     (crowded, other) = if tips(left) >= tips(right) { (left, right) } else { (right, left) }
     overshoot(bare(crowded), bare(other), newcomer, truth) == fork - pipe.beats
   }
-
-  if pipe.end is :junction(left, right) {
-    branch_fits(pipe, left, right, top_of(newcomer, depth, truth), truth)
-  }
 }

@@ -24,7 +24,6 @@ proof fn pairings_differ_by_forks(building: Plumbing, a: Shower, b: Shower, c: S
       - 2 * fork_depth(truth, a, b)
 
   plumbing.path_passes_fork(truth, a, b)
-  method.from_first_shower(truth, c)
 }
 
 // The newcomer joins above a junction, or down one of its two branches.
@@ -41,9 +40,6 @@ proof fn goes_one_way(one: Shower, other: Shower, newcomer: Shower) {
     spec trunk = building.trunk
     if feeds(trunk, one) and feeds(trunk, other) and feeds(trunk, newcomer) and one != newcomer {
       method.one_leaves_first(trunk, one, other, newcomer)
-      method.forks_either_way(trunk, one, other)
-      method.forks_either_way(trunk, one, newcomer)
-      method.forks_either_way(trunk, other, newcomer)
     }
   }
 }

@@ -29,12 +29,12 @@ pub spec fn most_duets(placed: Int) -> Int {
 
 // Facts about any plumbing.
 
-pub proof fn from_first_shower(truth: Pipe, a: Shower) {
+proof fn from_first_shower(truth: Pipe, a: Shower) {
   require not feeds(truth, first_shower)
   claim path_beats(truth, first_shower, a) == fork_depth(truth, a, a)
 }
 
-pub proof fn forks_either_way(truth: Pipe, a: Shower, b: Shower) {
+proof fn forks_either_way(truth: Pipe, a: Shower, b: Shower) {
   claim fork_depth(truth, a, b) == fork_depth(truth, b, a)
 }
 
