@@ -42,6 +42,7 @@ fn may_stay_together(known: Notebook, a: Shower, b: Shower, c: Shower) -> Bool {
 
 // Each place where the newcomer may join this layout, with the duets that its partners then sing.
 fn placings(layout: Pipe, newcomer: Shower, known: Notebook) -> List<Route> {
+  claim every route in result { route.duets >= 1 }
   claim every building: Plumbing {
     if known.is_true_of(building) and is_newcomer(newcomer, layout, building.trunk) {
       any route in result {
@@ -74,10 +75,14 @@ fn placings(layout: Pipe, newcomer: Shower, known: Notebook) -> List<Route> {
   found
 }
 
+// In any building, the first pair sings once, and each newcomer at least twice.
+pub fn fewest_duets(showers: Int) -> Int { 2 * showers - 3 }
+
 // Layouts multiply with each shower that the notes say little about. Seven showers have 945.
 const most_routes = 1000
 
 pub fn most_duets(notes: Notebook, showers: ShowerCount) -> Int {
+  claim result >= fewest_duets(showers)
   claim every building: Plumbing {
     if notes.is_true_of(building) and building.showers == showers {
       result >= method.duets_for(showers, building.trunk)
@@ -87,6 +92,7 @@ pub fn most_duets(notes: Notebook, showers: ShowerCount) -> Int {
   known = deduction.deduce(notes, showers)
   var routes: List<Route> = [Route { layout: tip(1), duets: 1 }]
   for newcomer in 2..showers {
+    invariant every route in routes { route.duets >= fewest_duets(newcomer) }
     invariant every building: Plumbing {
       if notes.is_true_of(building) and building.showers == showers {
         has_true_route(routes, newcomer, building.trunk)

@@ -33,12 +33,21 @@ pub fn earned(ended: Session) -> List<Star> {
 pub fn in_reach(notes: Notebook, showers: ShowerCount, is_hinted: Bool) -> List<Star> {
   claim result.has(:solved)
   claim result.has(:unaided) == not is_hinted
-  claim result.has(:thrifty) == (notes.duets.size <= forecast.most_duets(notes, showers))
+  claim if forecast.most_duets(notes, showers) returns most {
+    result.has(:thrifty) == (notes.duets.size <= most)
+  }
+
   claim every at in 1..result.size { Int(result[at - 1]) < Int(result[at]) }
 
   var stars: List<Star> = [:solved]
   if not is_hinted { stars.push(:unaided) }
-  if notes.duets.size <= forecast.most_duets(notes, showers) { stars.push(:thrifty) }
+
+  // The forecast is slowest with few notes, which is when it isn't needed.
+  used = notes.duets.size
+  if used <= forecast.fewest_duets(showers) or used <= forecast.most_duets(notes, showers) {
+    stars.push(:thrifty)
+  }
+
   stars
 }
 
