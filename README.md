@@ -58,28 +58,28 @@ number, and one more shower after a win. A building has three stars:
     Door 2: building 3, 4 showers, 2 duets so far. In reach: solved, thrifty.
     3 of 15 stars.
 
-How many duets Ada takes depends on the hidden pipes, so `thrifty` stays in reach until your own
-notes show that you've used more. While they leave the layout open, it can be listed though it's
-lost. NOTES.md has the details.
+`thrifty` can be listed though it's lost. Ada's count would give away something about the hidden
+pipes, so the star drops out only when the program can tell from your own notes that you've used
+more. It misses some clues, even in notes that settle every pipe. NOTES.md has the details.
 
 A run exits with 2 if `--showers` or `--building` differs from the street's first building. It exits
 with 1 if FILE can't be read or written, isn't a whole street, or is open in another run. An empty
 FILE.lock stays beside FILE, and needn't be copied with it.
 
 ## What's proved
-These hold for any plumbing of 3 to 26 showers with three pipes at each junction. They're about
-replies that are made, so they don't rule out a crash, or a sum that overflows 64 bits. The game's
-pipes are at most 9 beats long. Each starts from the command that a line was read as: reading it is
-only tested.
+These rules hold for any plumbing of 3 to 26 showers with three pipes at each junction. They share
+three gaps:
+- Reading your line as a command is only tested.
+- So is putting a result into words or a picture, apart from the first sentence of a duet's reply.
+- They don't rule out a crash.
 
 **Delays**
 - The reply to a duet begins with the exact sum of the pipes on the path between its two showers.
 - The duet that's held against a wrong answer has its true delay, and the answer gets it wrong.
-  Each delay that's deduced from your notes is true too, and so is the one that a hint starts from
-  or holds against your diagram. These proofs stop at the number: putting it into words is only
-  tested.
-- Deduction keeps all that you've heard, and doesn't stop while two triples of known delays give
-  another.
+- Each delay that `locate` or a hint takes from your notes, or works out from them, is true.
+- Working out delays forgets nothing that you've heard. It finds the delay between two showers
+  whenever a known path, and their delays to both its ends, show that they leave it at different
+  junctions.
 
 **The allowance**
 - A new duet costs one, and is refused only when there's none left. A repeat is free.
@@ -87,18 +87,18 @@ only tested.
   or goes against a duet that you've heard. Any other costs one, or the game if there's none left.
 - Nothing else costs anything, a line that isn't a command changes nothing, and the allowance is
   never overspent.
-- The program's method always ends, within the allowance, with the hidden plumbing.
+- The program's method always finds the hidden plumbing within the allowance.
 
 **Your diagram**
 - It never has a loop, two pipes at a shower, four at a junction, or more junctions than the
-  building. `pipe` is refused only if it would break one of those rules.
-- A tap that's accepted puts its junction where you said, and changes no delay between other
-  showers. That a fair tap is accepted is only tested.
-- Once it joins every shower, it has no bend, stub or stray piece.
-- A check is judged right if, and only if, your diagram joins every shower and has the hidden delay
-  between each two. Names and the order of drawing play no part in that, and only the hidden layout
-  and lengths have those delays. The words that announce the verdict are only tested.
-- A hint says to check only when your diagram is right. Its words are only tested.
+  building. Once it joins every shower, it has no bend, stub or stray piece.
+- The diagram refuses a pipe only if it would break one of those rules. A tap that it accepts puts
+  the junction where it was asked to, and changes no delay between other showers. That it accepts a
+  fair tap, and that your edits reach it as you typed them, are only tested.
+- A check wins if, and only if, your diagram joins every shower and has the true delay between each
+  two. Only the hidden layout and lengths have those delays. Junction names and the order of drawing
+  play no part.
+- A hint says to check only when your diagram is right.
 - The game ends only by a right answer, `solve`, `quit`, or a wrong answer with no duet left.
   Closing the input stops the program too. In a street, `quit` doesn't end the building.
 
@@ -106,39 +106,40 @@ only tested.
 - Until the game ends, a reply depends only on your line, the number of showers, your drawing and
   the duets that you've paid for. Two buildings that agree on those get the same reply, word for
   word, whether it's a hint, `locate` or anything else.
-- That counts the duet which a wrong answer pays for. Which duet that is does depend on the hidden
-  pipes, and no proof limits what the choice gives away.
-- The method's answer can't be asked for until the game is over.
-- The compiler checks that the method is given only the choir, whose plumbing is private and which
-  can't be copied, and that the building's number is turned into plumbing only to start the game.
+- The duet that a wrong answer pays for is chosen by looking at the hidden pipes, and no proof
+  limits what that choice gives away.
+- The program's method learns about the pipes only by duets, and its answer can't be asked for until
+  the game is over.
+- The building's number is turned into plumbing only to start the game.
 
 **Locating a junction**
 - `locate` works from the three true delays, and its sum gives exactly the distance from a shower to
   where its paths to the two others part.
-- A tap that it advises is at that point, on a path that has its true length in your diagram, or
-  that it tells you to lay first. If it names one of your junctions, that's the one at that point.
-  The text of the lesson, and that advice is given at all, are only tested.
+- A tap that it advises is at that point. The path to tap has its true length in your diagram, or
+  you're told to lay it first. If it names one of your junctions, that's the one at that point.
+- That it gives a lesson or advice whenever it should is only tested.
 
 **A street**
-- A street that's reopened from its saved bytes is the one that was left: the same duets, diagram,
-  `undo`, hints taken and stars, and the same reply to `street`. Reading the file from the disk is
-  only tested.
-- Nothing is printed until the street has been saved, and a line's reply isn't ready to print until
-  what it changed has been saved too. That a save survives a kill or a power cut is only tested.
-- A building earns `solved` just when a check of the right diagram ended it, `unaided` just when
-  it's solved with no `hint`, and `thrifty` just when it's solved in no more duets than the method
-  takes. Those stars and its duets are recorded, and no later line changes them. Their words and
-  their total are only tested.
-- The next building has the next number, and one more shower after a win, up to 26. It starts with
-  no notes, diagram, `undo` or hint.
-- Each star that a building ends with was in reach at every point before. `solved` always is, and
-  `unaided` is just until a `hint`. That `thrifty` drops out when your notes show that it's lost is
-  only tested, and so are the line's words.
-- `street`, `help` and `quit` change nothing. Of the building that you're in, `street` uses only its
-  number and size, your notes and whether you took a hint, and the two others use nothing. Until it
-  ends, any other line gets a single game's reply, word for word.
-- The compiler checks that neither a doorway nor `street` can start a second game to learn about the
-  pipes. A doorway's words are only tested.
+- A street that's reopened is the one that was saved: the same duets, diagram, `undo`, hints taken
+  and stars, and the same reply to `street`. Reading the file from the disk is only tested.
+- The street is saved before the game prints anything, and what a line changes is saved before its
+  reply is ready. That a save survives a kill or a power cut is only tested. A run doesn't notice if
+  something else replaces or removes FILE, and its next save overwrites whatever is there.
+- A building earns `solved` just when you check the right diagram, `unaided` just when it's solved
+  with no `hint`, and `thrifty` just when it's solved in no more duets than Ada's count. That her
+  count is exactly what her method takes is only tested.
+- A building's stars and duets are recorded when it ends, and no later line changes them. The total
+  of the stars is only tested.
+- The next door has the next number, and one more shower after a win, up to 26. It starts with no
+  notes, diagram, `undo` or hint. That the game behind a door has the number and size on that door
+  is only tested.
+- Each star that a building ends with was in reach at every point before. `solved` is always in
+  reach, and `unaided` is until you use `hint`. That `thrifty` ever drops out is only tested, and it
+  can stay after it's lost.
+- `street`, `help` and `quit` change nothing. All that `street` knows of the building that you're in
+  is its number and size, your notes and whether you took a hint. `help` and `quit` know nothing of
+  it. Until it ends, any other line gets a single game's reply, word for word.
+- Neither a doorway nor `street` can start a second game to learn about the pipes.
 
 ## What's only tested
 - Reading commands, passing an edit on to the diagram, `undo`, mending the gap after `cut C`, and
