@@ -48,3 +48,44 @@ No bug was found. Two gaps are left for the owner.
 - 5,000 edits at 26 showers, which took 7 s to play and 2 s to reopen.
 
 Not tried: file permissions, since the review ran as root, and a power cut.
+
+## 2027-01-07, of 8bd231a
+A second look, where the review above didn't go. No bug was found. Its two gaps are still open.
+
+### For the owner to decide
+1. **A hint isn't always what Ada's method does, and following it can lose `thrifty`.** `help` says
+   "Ask Ada what she'd do next", and nothing warns that the two differ. Start a street with
+   `-s 6 -b 2`, and do just what `hint` and `locate` say. The 11th duet is "Ada would listen to this
+   next: duet Bo Finn", which her method never sings. The game ends "You used 13 of 13 duets. Ada's
+   own method takes 12." and "Stars: solved." At the default size, the hints took more duets than
+   Ada in 963 of buildings 1 to 9999, and fewer in 882. At 12 showers they took more in 155 of 499.
+   No rule says that they must match.
+2. **In a large building, `thrifty` can be listed long after it's lost.** This is the first gap
+   above, which is much wider at 26 showers. With `-s 26 -b 1`, sing `a b` to `a z`, then `b c` to
+   `b z`, and so on. Ada takes 77, but `street` lists `thrifty` until the 105th duet of 119, `e p`.
+   In 4 of 127 games at 9 or 12 showers, it was still listed with no duets left.
+3. **A hint can spend a duet on a delay that the notes settle.** NOTES.md allows it. After the ten
+   duets given above for `-s 6 -b 59`, which only one plumbing fits, the hints ask for
+   `duet Cleo Finn` before they place Ada and Finn.
+
+### What was tried, in the built program
+- Permissions, with root's right to override them dropped. A street that's read-only, finished or
+  not, an unreadable one, and a read-only folder or lock were each refused with 1. A save keeps the
+  file's mode, and syncs the file and its folder before the reply.
+- 300 streets saved by the build before this ticket (241f66c), and then finished in this one. Each
+  showed the new line, and the other replies were the same in both builds, as were single games.
+- 400,000 random edits against a separate model of `pipe`, `tap`, `cut` and `undo`. Each picture was
+  read back and had just the model's pipes, and the same edits were refused.
+- Every sum and finding in `solve`'s story, in 1,000 buildings. In those, Ada's own duets in any
+  order kept `thrifty`, and one more dropped it.
+- Following the hints from the start, which won each of the 9,999 default buildings. Also from 4,000
+  diagrams that were partly drawn or had one wrong length. No hint went round in a circle, or called
+  a right pipe misplaced.
+- A real terminal, with Ctrl-C, Ctrl-D, a hang-up and a suspended run. Six runs racing to make one
+  new street, 300 times. No duet was lost.
+- A lock that's a pipe, a folder or another program's file, a limit on file size, and a closed or
+  full output. A hard link to a street becomes a separate copy once either is opened.
+- `street`, `hint` and `locate` in 240 games of 9 to 26 showers, with duets in six orders. The
+  slowest reply took 0.4 s. Ada's delays in one building showed no link to those in the next.
+
+Not tried: a power cut, and a street shared by two users.
