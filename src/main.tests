@@ -1,7 +1,7 @@
 // These tests run the real main on a simulated machine.
 import server/scenarios {
-  HostProcess, becomes_true, check_all_or_nothing, check_concurrent, read_file_bytes, run_command,
-  set_disk_fault, start_command, write_file,
+  HostProcess, becomes_true, check_all_or_nothing, check_concurrent, read_file_bytes, remove_file,
+  run_command, set_disk_fault, start_command, write_file,
 }
 
 fn with_game(scene: fn()) { scenarios.run(main, autostart: false, scene) }
@@ -178,6 +178,33 @@ test "whatever fails, each reply that was shown has been kept" with scenarios {
     if shown.contains("Stars: none.") and shown.ends_with("2 duets left.\n\n") {
       expect later.stdout.starts_with("Door 2 of 5: building 3, with 2 duets left.")
     }
+  })
+}
+
+const win_first_door = "pipe a b 10\ntap c a b 2 7\ncheck\n"
+
+// Types the line, which has to end the run without a reply, and leave the file alone.
+fn expect_change_noticed(game: HostProcess, line: Str) {
+  (shown, theirs) = (game.stdout(), read_file_bytes("elm.street"))
+  game.type_text("{line}\n")
+  expect game.wait_for_exit(1s) == 1
+  expect game.stdout() == shown and game.stderr() == "voices: elm.street has changed\n"
+  expect read_file_bytes("elm.street") == theirs
+}
+
+test "a run that's left open doesn't wipe out stars that were won elsewhere" with scenarios {
+  with_game(() => {
+    game = playing()
+    if each(true, false) {
+      _ = run_command("--street copy -s 3 -b 2", input: win_first_door)
+      write_file("elm.street", read_file_bytes("copy") else panic("it was made"))
+    } else {
+      remove_file("elm.street.lock")
+      expect run_command(reopen, input: win_first_door).exit_code == 0
+    }
+
+    expect_change_noticed(game, each("a c", "quit"))
+    expect run_command(reopen, input: "street\n").stdout.ends_with("\n3 of 15 stars.\n\n")
   })
 }
 
