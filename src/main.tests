@@ -1,4 +1,5 @@
 // These tests run the real main on a simulated machine.
+import sim
 import server/scenarios {
   HostProcess, becomes_true, check_all_or_nothing, check_concurrent, read_file_bytes, remove_file,
   run_command, set_disk_fault, start_command, write_file,
@@ -205,6 +206,106 @@ test "a run that's left open doesn't wipe out stars that were won elsewhere" wit
 
     expect_change_noticed(game, each("a c", "quit"))
     expect run_command(reopen, input: "street\n").stdout.ends_with("\n3 of 15 stars.\n\n")
+  })
+}
+
+// One of each kind of line: those that change the street, end a building or the run, or do nothing.
+table Typed  | line: Str {
+  duet       | "a b"
+  other_duet | "a c"
+  hint       | "hint"
+  pipe       | "pipe a b 3"
+  undo       | "undo"
+  solve      | "solve"
+  notes      | "notes"
+  street     | "street"
+  help       | "help"
+  slip       | "sing"
+  blank      | " "
+  quit       | "quit"
+}
+
+// What something else may do to FILE while a run waits for a line.
+type Meddling =
+  | restore(saves_ago: u8)  // With 0, it's an identical copy.
+  | cut_short(u8)
+  | flip_bit(u8)
+  | add_byte(u8)
+  | second_run(Typed)
+
+// `saves` has all that the open run has kept, latest last.
+fn Meddling.carry_out(self, saves: [List<u8>]) {
+  var contents = copy saves[saves.size - 1]
+  match self {
+    :restore(ago) => contents = saves[saves.size - 1 - Int(ago) % saves.size]
+    :cut_short(at) => contents.truncate(Int(at) % contents.size)
+    :flip_bit(at) => contents[Int(at) % contents.size] ^= 1
+    :add_byte(byte) => contents.push(byte)
+    :second_run(typed) => {
+      remove_file("elm.street.lock")
+      _ = run_command(begin, input: "{typed.line}\n")
+      return
+    }
+  }
+
+  write_file("elm.street", contents)
+}
+
+type Event = type_in(Typed) | meddle(Meddling)
+
+// The model is a street that has no file.
+test "whatever is done to FILE, a run goes on just when it holds what that run last kept" (
+  events: List<Event>,
+) with scenarios {
+  with_game(() => {
+    var model = Street(Address { number: 2, showers: 3 })
+    var shown = "{model.welcome()}\n\n", saves: List<List<u8>> = [model.diary.encode()]
+    game = start_command(begin)
+    expect becomes_true(1s, () => game.stdout() == shown)
+    for event in events {
+      if event is :meddle(meddling) { meddling.carry_out(saves) }
+      :type_in(typed) = event else continue
+      if read_file_bytes("elm.street") != model.diary.encode() {
+        expect_change_noticed(game, typed.line)
+        return
+      }
+
+      game.type_text("{typed.line}\n")
+      if typed is not :blank { shown.add("{model.reply(typed.line)}\n\n") }
+      expect game.wait_for_exit(1s) == if model.is_over() { some(0) } else { none }
+      expect game.stdout() == shown and read_file_bytes("elm.street") == model.diary.encode()
+      if model.is_over() { return }
+      saves.push(model.diary.encode())
+    }
+  })
+}
+
+test "a change at any moment is kept, but for the instant before a save takes its place"
+    with scenarios {
+  with_game(() => {
+    _ = run_command("--street copy -s 3 -b 2", input: win_first_door)
+    theirs = read_file_bytes("copy") else panic("it was made")
+    _ = run_command(begin)
+    ours = read_file_bytes("elm.street") else panic("it was made")
+
+    var lost = List<Int>(), operation = 0
+    loop {
+      operation += 1
+      write_file("elm.street", ours)
+      (_, change) = sim.pause_at_file_operation(
+        operation,
+        1m,
+        () => run_command(begin, input: "a b\n"),
+        _ => write_file("elm.street", theirs),
+      )
+
+      if change is none { break }
+      if not run_command(reopen).stdout.starts_with("Door 2") { lost.push(operation) }
+    }
+
+    // The run saves as it starts, and again for the duet. Each save looks for the last time once its
+    // new file is on the disk, and takes five more operations to rename that.
+    expect lost.size <= 2 * 5
   })
 }
 
