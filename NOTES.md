@@ -22,6 +22,8 @@
 9. Until a building ends, the street tells me no more about its pipes than a single game would.
 10. A star that I can still earn is never left out of those that `street` says are in reach.
 11. Asking for `street` changes nothing, and it gives the same reply after I stop and reopen.
+12. A run never overwrites a FILE that something else has changed, unless that change comes in the
+    instant between the run's last look and its save.
 
 ## Other rules
 - Three pipes meet at every junction, and the player is told so.
@@ -73,5 +75,8 @@
   `--building` differs from the street's first building. It exits with 1 if FILE can't be read or
   written, isn't a whole street, or is open in another run. In mid-game, that line gets no reply.
   A finished street that can't be written is refused too.
+- If FILE holds anything but what this run last kept there, my next line gets no reply, even if it's
+  `quit` or is blank. The run exits with 1, says on standard error that FILE has changed, and leaves
+  it as it is. A folder or a pipe in its place is a change, and an identical copy isn't.
 - FILE alone holds the street. An empty FILE.lock stays beside it, to keep a second run out. If FILE
-  is a symbolic link, that's beside the file that it leads to.
+  is a symbolic link, a run locks, watches and saves the file that it led to when that run began.

@@ -66,6 +66,11 @@ A run exits with 2 if `--showers` or `--building` differs from the street's firs
 with 1 if FILE can't be read or written, isn't a whole street, or is open in another run. An empty
 FILE.lock stays beside FILE, and needn't be copied with it.
 
+If something else changes FILE while a run is open, as when a folder is synced, your next line gets
+no reply. The run exits with 1 and leaves FILE as it is, so run it again to go on from there. An
+identical copy is no change. There's one limit: a change in the instant between the run's last look
+at FILE and its save may be missed, and is then overwritten.
+
 ## What's proved
 These rules hold for any plumbing of 3 to 26 showers with three pipes at each junction. They share
 three gaps:
@@ -123,8 +128,10 @@ three gaps:
 - A street that's reopened is the one that was saved: the same duets, diagram, `undo`, hints taken
   and stars, and the same reply to `street`. Reading the file from the disk is only tested.
 - The street is saved before the game prints anything, and what a line changes is saved before its
-  reply is ready. That a save survives a kill or a power cut is only tested. A run doesn't notice if
-  something else replaces or removes FILE, and its next save overwrites whatever is there.
+  reply is ready. That a save survives a kill or a power cut is only tested.
+- No reply is ready until FILE has been looked at, and has gone or holds just the bytes that this run
+  last kept. Each save asks the library to replace only such a FILE. That the library keeps to that,
+  and the exit code and message for a change, are only tested.
 - A building earns `solved` just when you check the right diagram, `unaided` just when it's solved
   with no `hint`, and `thrifty` just when it's solved in no more duets than Ada's count. That her
   count is exactly what her method takes is only tested.

@@ -7,7 +7,7 @@ import ./diary { Address }
 import ./plumbing { ShowerCount }
 import ./session { Session }
 import ./street { Street }
-import ./street_file { InUse, NotAStreet, StreetFile }
+import ./street_file { Changed, InUse, NotAStreet, StreetFile }
 
 // The building's number would give the plumbing away, so it's used only to set the game up.
 claim never uses buildings.plumbing_of except [Session.new]
@@ -54,13 +54,8 @@ fn Options.check_against(self, first: Address) {
   if not options.is_empty() { fail BeganWith { options } }
 }
 
-// Skips blank lines, and returns none at the end of the input.
-fn next_line(edit input: io.Reader) -> Text? {
-  loop {
-    line = (try input.read_line()).utf8_lossy()
-    if not line.is_blank() { return line }
-  }
-}
+// Returns none at the end of the input.
+fn next_line(edit input: io.Reader) -> Text? { (try input.read_line()).utf8_lossy() }
 
 fn play(address: Address) {
   var game = Session(address.number, address.showers)
@@ -68,14 +63,14 @@ fn play(address: Address) {
   var input = io.stdin()
   while not game.is_over() {
     line = next_line(edit input) else return
-    Console.print("{game.reply(line)}\n")
+    if not line.is_blank() { Console.print("{game.reply(line)}\n") }
   }
 }
 
 // There's no reply to show until what the line changed has been kept.
 fn answer(edit walk: Street, edit file: StreetFile, line: Str) -> Text {
   require not walk.is_over()
-  claim if succeeds { file.kept == walk.diary }
+  claim if succeeds { StreetFile.keep returned _ and file.kept == walk.diary }
   claim never uses Console
 
   reply = walk.reply(line)
@@ -99,7 +94,11 @@ fn play_street(path: Path, options: Options) {
   var input = io.stdin()
   while not walk.is_over() {
     line = next_line(edit input) else return
-    Console.print("{answer(edit walk, edit file, line)}\n")
+    if line.is_blank() {
+      file.keep(walk.diary)  // It gets no reply, but a change is noticed at any line.
+    } else {
+      Console.print("{answer(edit walk, edit file, line)}\n")
+    }
   }
 }
 
@@ -114,6 +113,7 @@ fn main() -> u8 {
     return match e {
       BeganWith(began) =>
         io.report(2, "voices: {file} began with {system.unquoted_line(began.options.join(" "))}")
+      Changed(_) => io.report(1, "voices: {file} has changed")
       InUse(_) => io.report(1, "voices: {file} is open in another run")
       NotAStreet(_) => io.report(1, "voices: {file} isn't a whole street")
       io.Error(reason) => io.report(1, "voices: can't play {file}: {reason}")

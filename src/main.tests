@@ -303,8 +303,8 @@ test "a change at any moment is kept, but for the instant before a save takes it
       if not run_command(reopen).stdout.starts_with("Door 2") { lost.push(operation) }
     }
 
-    // The run saves as it starts, and again for the duet. Each save looks for the last time once its
-    // new file is on the disk, and takes five more operations to rename that.
+    // The run saves as it starts, and again for the duet. Each save looks for the last time once
+    // its new file is on the disk, and takes five more operations to rename that.
     expect lost.size <= 2 * 5
   })
 }

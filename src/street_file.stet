@@ -1,4 +1,5 @@
 // The file that a street is kept in. One run at a time can have it open.
+import file_changes { Snapshot }
 import file_details
 import io
 import ./diary { Diary }
@@ -6,11 +7,13 @@ import ./street { Street }
 
 pub data NotAStreet {}
 pub data InUse {}
+pub data Changed {}
 
 pub type StreetFile {
   path: Path,
   lock: io.Lock,
   pub readonly kept: Diary? = none,  // What this run last saved.
+  contents: List<u8>? = none,  // The bytes that it saved, or before that, those that it loaded.
 }
 
 pub fn StreetFile.open(named: Path) -> StreetFile {
@@ -25,8 +28,8 @@ pub fn StreetFile.open(named: Path) -> StreetFile {
   StreetFile { path, lock }
 }
 
-// Returns none if there's no file.
-fn read_diary(path: Path) -> Diary? {
+// Returns the diary and its bytes, or none if there's no file.
+fn read_diary(path: Path) -> (Diary, List<u8>)? {
   file = file_details.open_regular_file(path) catch io.Error { reason: :missing, .. } {
     return none
   }
@@ -34,25 +37,62 @@ fn read_diary(path: Path) -> Diary? {
   // Something else may be huge, so its start is looked at first.
   start = file.read_exact(0, diary.heading.size) else fail NotAStreet {}
   if start != diary.heading.bytes { fail NotAStreet {} }
-  diary.decode(file.read_all()) else fail NotAStreet {}
+  contents = file.read_all()
+  (diary.decode(contents) else fail NotAStreet {}, contents)
 }
 
 // Returns none if there's no file yet.
-pub fn StreetFile.load(self) -> Street? {
-  Street.reopen(try read_diary(@path)) else fail NotAStreet {}
+pub fn StreetFile.load(edit self) -> Street? {
+  (saved, contents) = try read_diary(@path)
+  @contents = contents
+  Street.reopen(saved) else fail NotAStreet {}
+}
+
+// Fails unless the file is as this run left it, or has gone. The lock doesn't stop a sync or a
+// copy.
+fn StreetFile.look(self) -> Snapshot {
+  claim never uses files except [files.read]
+  claim if succeeds and result.bytes is some(found) {
+    found == @contents and any io.File.read_all(_, _) returned got { got == found }
+  }
+
+  // Something else may be huge, or be a pipe that never ends.
+  found = file_details.open_regular_file(@path).read_all(@contents?.size else 0) catch e {
+    match e.reason {
+      :missing => return Snapshot { bytes: none }
+      :too_large | :is_folder | :not_file | :changed => fail Changed {}
+      else => fail e
+    }
+  }
+
+  if found != @contents { fail Changed {} }
+  Snapshot { bytes: found }
 }
 
 // Saves the diary, unless this run has done so already. Whatever stops it, the file has the old
 // street or the new one.
 pub fn StreetFile.keep(edit self, latest: Diary) {
+  claim if succeeds { StreetFile.look returned _ }
   claim if succeeds {
     @kept == latest
-      and (old @kept == latest or any io.save(path, contents, is_durable) returned _ {
-        is_durable and path == @path and diary.decode(contents) == latest
-      })
+      and (old @kept == latest
+        or any Snapshot.replace_if_unchanged(_, path, contents, _) returned _ {
+          path == @path and diary.decode(contents) == latest and @contents == contents
+        })
   }
 
+  // A save replaces only what this run loaded or put there, or else takes a name that's free.
+  claim never uses files except [files.read, Snapshot.replace_if_unchanged]
+  claim before Snapshot.replace_if_unchanged(expected, _, _, _) {
+    expected.bytes is none or expected.bytes == (old self).contents
+  }
+
+  seen = @look()
   if @kept == latest { return }
-  io.save(@path, latest.encode())
-  @kept = latest
+  contents = latest.encode()
+  seen.replace_if_unchanged(@path, contents) catch io.Error { reason: :changed, .. } {
+    fail Changed {}
+  }
+
+  (@kept, @contents) = (latest, contents)
 }

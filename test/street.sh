@@ -14,9 +14,10 @@ expect_refusal() {
 }
 
 # Starts a run that reads what's written to descriptor 3, and waits for its reply to this line.
+# A second argument names its street.
 start() {
   : > live
-  "$PROGRAM" --street "$PWD/home/elm.street" -s 3 -b 2 < keys > live 2> live_errors &
+  "$PROGRAM" --street "${2:-$PWD/home/elm.street}" -s 3 -b 2 < keys > live 2> live_errors &
   player=$!
   exec 3> keys
   echo "$1" >&3
@@ -25,6 +26,15 @@ start() {
     sleep 0.1
   done
   echo "no reply to '$1'"; exit 1
+}
+
+# Types a last line into that run, which has to exit with this code.
+finish() {
+  echo "$1" >&3
+  exec 3>&-
+  code=0
+  wait $player || code=$?
+  [ $code = "$2" ] || { echo "'$1' gave exit $code: $(cat live_errors)"; exit 1; }
 }
 
 mkdir home
@@ -46,11 +56,7 @@ expect_text 'Door 1 of 5: building 2, with 2 duets left.' out
 # With its folder gone, a run stops without the reply.
 start 'a b'
 mv home moved
-echo 'b c' >&3
-exec 3>&-
-code=0
-wait $player || code=$?
-[ $code = 1 ]
+finish 'b c' 1
 expect_text elm.street live_errors
 if grep -q 'Cleo joins' live; then echo "a duet that wasn't kept was heard"; exit 1; fi
 
@@ -58,6 +64,31 @@ if grep -q 'Cleo joins' live; then echo "a duet that wasn't kept was heard"; exi
 cp moved/elm.street copy
 "$PROGRAM" --street copy < /dev/null > out
 expect_text 'with 1 duet left.' out
+
+# Whatever takes a street's place is left there, and isn't waited for or read whole.
+for make in 'cp copy' mkdir mkfifo 'truncate -s 100G' 'ln -s /dev/zero'; do
+  start 'a b' oak
+  rm oak
+  $make oak
+  before=$(ls -ldi oak)
+  finish 'a c' 1
+  expect_text 'oak has changed' live_errors
+  [ "$(ls -ldi oak)" = "$before" ]
+  rm -r oak
+done
+
+# A link stands for the file that it led to when the run began.
+ln -s ash to_ash
+start 'a b' to_ash
+ln -sf copy to_ash
+finish 'hint' 0
+cmp copy moved/elm.street
+ln -sf ash to_ash
+start 'a b' to_ash
+cp copy ash
+finish quit 1
+expect_text 'to_ash has changed' live_errors
+cmp copy ash
 
 # The largest building, after a huge line and many changes, can be undone to its start.
 {
