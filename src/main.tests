@@ -209,6 +209,17 @@ test "a run that's left open doesn't wipe out stars that were won elsewhere" wit
   })
 }
 
+test "a place that's said to be kept is there, even if FILE was removed" with scenarios {
+  with_game(() => {
+    game = playing()
+    before = read_file_bytes("elm.street")
+    remove_file("elm.street")
+    game.type_text("quit\n")
+    expect game.wait_for_exit(1s) == 0 and game.stdout().ends_with("\nYour place is kept.\n\n")
+    expect read_file_bytes("elm.street") == before
+  })
+}
+
 // One of each kind of line: those that change the street, end a building or the run, or do nothing.
 table Typed  | line: Str {
   duet       | "a b"
