@@ -243,6 +243,7 @@ type Meddling =
   | flip_bit(u8)
   | add_byte(u8)
   | second_run(Typed)
+  | remove
 
 // `saves` has all that the open run has kept, latest last.
 fn Meddling.carry_out(self, saves: [List<u8>]) {
@@ -257,6 +258,10 @@ fn Meddling.carry_out(self, saves: [List<u8>]) {
       _ = run_command(begin, input: "{typed.line}\n")
       return
     }
+    :remove => {
+      remove_file("elm.street")
+      return
+    }
   }
 
   write_file("elm.street", contents)
@@ -265,7 +270,7 @@ fn Meddling.carry_out(self, saves: [List<u8>]) {
 type Event = type_in(Typed) | meddle(Meddling)
 
 // The model is a street that has no file.
-test "whatever is done to FILE, a run goes on just when it holds what that run last kept" (
+test "whatever is done to FILE, a run stops if it's changed, and else keeps its place there" (
   events: List<Event>,
 ) with scenarios {
   with_game(() => {
@@ -276,7 +281,7 @@ test "whatever is done to FILE, a run goes on just when it holds what that run l
     for event in events {
       if event is :meddle(meddling) { meddling.carry_out(saves) }
       :type_in(typed) = event else continue
-      if read_file_bytes("elm.street") != model.diary.encode() {
+      if read_file_bytes("elm.street") is some(found) and found != model.diary.encode() {
         expect_change_noticed(game, typed.line)
         return
       }
@@ -288,6 +293,18 @@ test "whatever is done to FILE, a run goes on just when it holds what that run l
       if model.is_over() { return }
       saves.push(model.diary.encode())
     }
+  })
+}
+
+test "no line gets a reply if FILE has gone and can't be made again" with scenarios {
+  with_game(() => {
+    game = playing()
+    shown = game.stdout()
+    remove_file("elm.street")
+    set_disk_fault(:full)
+    game.type_text("{each(Typed.all).line}\n")
+    expect game.wait_for_exit(1s) == 1
+    expect game.stdout() == shown and game.stderr().starts_with("voices: can't play elm.street: ")
   })
 }
 

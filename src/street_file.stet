@@ -15,6 +15,7 @@ pub type StreetFile {
   pub readonly kept: Diary? = none,  // What this run last saved.
   contents: List<u8>? = none,  // The bytes that it saved, or before that, those that it loaded.
 }
+  claim if @kept is some(saved) { @contents is some(bytes) and diary.decode(bytes) == saved }
 
 pub fn StreetFile.open(named: Path) -> StreetFile {
   // Every link to a street has to lead to the same lock.
@@ -43,6 +44,8 @@ fn read_diary(path: Path) -> (Diary, List<u8>)? {
 
 // Returns none if there's no file yet.
 pub fn StreetFile.load(edit self) -> Street? {
+  proved require @kept is none
+
   (saved, contents) = try read_diary(@path)
   @contents = contents
   Street.reopen(saved) else fail NotAStreet {}
@@ -72,13 +75,16 @@ fn StreetFile.look(self) -> Snapshot {
 // Saves the diary, unless this run has done so already. Whatever stops it, the file has the old
 // street or the new one.
 pub fn StreetFile.keep(edit self, latest: Diary) {
-  claim if succeeds { StreetFile.look returned _ }
+  claim if succeeds { StreetFile.look returned _ and @kept == latest }
+
+  // The diary has just been found in the file, or has just been saved there.
   claim if succeeds {
-    @kept == latest
-      and (old @kept == latest
-        or any Snapshot.replace_if_unchanged(_, path, contents, _) returned _ {
-          path == @path and diary.decode(contents) == latest and @contents == contents
-        })
+    (any StreetFile.look(_) returned seen {
+      seen.bytes is some(found) and diary.decode(found) == latest
+    })
+      or any Snapshot.replace_if_unchanged(_, path, contents, _) returned _ {
+        path == @path and diary.decode(contents) == latest and @contents == contents
+      }
   }
 
   // A save replaces only what this run loaded or put there, or else takes a name that's free.
