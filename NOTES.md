@@ -24,6 +24,7 @@
 11. Asking for `street` changes nothing, and it gives the same reply after I stop and reopen.
 12. A run never overwrites a FILE that something else has changed, unless that change comes in the
     instant between the run's last look and its save.
+13. No reply in a street is shown unless my whole place is in FILE.
 
 ## Other rules
 - Three pipes meet at every junction, and the player is told so.
@@ -78,5 +79,7 @@
 - If FILE holds anything but what this run last kept there, my next line gets no reply, even if it's
   `quit` or is blank. The run exits with 1, says on standard error that FILE has changed, and leaves
   it as it is. A folder or a pipe in its place is a change, and an identical copy isn't.
+- If FILE has gone, my next line makes it again, or else is refused as a FILE that can't be written.
+  The end of the input isn't a line, so it neither makes FILE again nor notices a change.
 - FILE alone holds the street. An empty FILE.lock stays beside it, to keep a second run out. If FILE
   is a symbolic link, a run locks, watches and saves the file that it led to when that run began.

@@ -69,7 +69,8 @@ FILE.lock stays beside FILE, and needn't be copied with it.
 If something else changes FILE while a run is open, as when a folder is synced, your next line gets
 no reply. The run exits with 1 and leaves FILE as it is, so run it again to go on from there. An
 identical copy is no change. There's one limit: a change in the instant between the run's last look
-at FILE and its save may be missed, and is then overwritten.
+at FILE and its save may be missed, and is then overwritten. If FILE has gone, your next line makes
+it again, with your whole place.
 
 ## What's proved
 These rules hold for any plumbing of 3 to 26 showers with three pipes at each junction. They share
@@ -127,10 +128,10 @@ three gaps:
 **A street**
 - A street that's reopened is the one that was saved: the same duets, diagram, `undo`, hints taken
   and stars, and the same reply to `street`. Reading the file from the disk is only tested.
-- The street is saved before the game prints anything, and what a line changes is saved before its
-  reply is ready. That a save survives a kill or a power cut is only tested.
-- No reply is ready until FILE has been looked at, and has gone or holds just the bytes that this run
-  last kept. Each save asks the library to replace only such a FILE. That the library keeps to that,
+- The game prints nothing until the street is in FILE, and no reply is ready until your whole place
+  has just been found there or saved there. That a save survives a kill or a power cut is only tested.
+- No reply is ready if FILE is found to hold anything but what this run last kept, and each save asks
+  the library to replace only those bytes, or a FILE that has gone. That the library keeps to that,
   and the exit code and message for a change, are only tested.
 - A building earns `solved` just when you check the right diagram, `unaided` just when it's solved
   with no `hint`, and `thrifty` just when it's solved in no more duets than Ada's count. That her

@@ -95,7 +95,7 @@ fn play_street(path: Path, options: Options) {
   while not walk.is_over() {
     line = next_line(edit input) else return
     if line.is_blank() {
-      file.keep(walk.diary)  // It gets no reply, but a change is noticed at any line.
+      file.keep(walk.diary)  // It gets no reply, but the file is looked after at any line.
     } else {
       Console.print("{answer(edit walk, edit file, line)}\n")
     }

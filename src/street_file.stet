@@ -72,8 +72,8 @@ fn StreetFile.look(self) -> Snapshot {
   Snapshot { bytes: found }
 }
 
-// Saves the diary, unless this run has done so already. Whatever stops it, the file has the old
-// street or the new one.
+// Saves the diary, unless this run has done so already and it's still there. Whatever stops it, the
+// file has the old street or the new one.
 pub fn StreetFile.keep(edit self, latest: Diary) {
   claim if succeeds { StreetFile.look returned _ and @kept == latest }
 
@@ -94,7 +94,7 @@ pub fn StreetFile.keep(edit self, latest: Diary) {
   }
 
   seen = @look()
-  if @kept == latest { return }
+  if seen.bytes is not none and @kept == latest { return }
   contents = latest.encode()
   seen.replace_if_unchanged(@path, contents) catch io.Error { reason: :changed, .. } {
     fail Changed {}

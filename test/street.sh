@@ -81,8 +81,11 @@ done
 ln -s ash to_ash
 start 'a b' to_ash
 ln -sf copy to_ash
-finish 'hint' 0
+rm ash
+finish quit 0
 cmp copy moved/elm.street
+"$PROGRAM" --street ash < /dev/null > out
+expect_text 'with 2 duets left.' out
 ln -sf ash to_ash
 start 'a b' to_ash
 cp copy ash
