@@ -9,6 +9,9 @@ pub data NotAStreet {}
 pub data InUse {}
 pub data Changed {}
 
+// A new file has this, less the umask. One that's replaced keeps its own.
+const usual_mode = 0o666
+
 pub type StreetFile {
   path: Path,
   lock: io.Lock,
@@ -96,7 +99,7 @@ pub fn StreetFile.keep(edit self, latest: Diary) {
   seen = @look()
   if seen.bytes is not none and @kept == latest { return }
   contents = latest.encode()
-  seen.replace_if_unchanged(@path, contents) catch io.Error { reason: :changed, .. } {
+  seen.replace_if_unchanged(@path, contents, usual_mode) catch io.Error { reason: :changed, .. } {
     fail Changed {}
   }
 

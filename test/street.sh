@@ -65,6 +65,15 @@ cp moved/elm.street copy
 "$PROGRAM" --street copy < /dev/null > out
 expect_text 'with 1 duet left.' out
 
+# A new street has the usual permissions, and a saved one keeps its own.
+(umask 022; "$PROGRAM" --street fir < /dev/null > out)
+ls -l fir > out
+expect_text '-rw-r--r--' out
+chmod 640 fir
+echo 'a b' | "$PROGRAM" --street fir > out
+ls -l fir > out
+expect_text '-rw-r-----' out
+
 # Whatever takes a street's place is left there, and isn't waited for or read whole.
 for make in 'cp copy' mkdir mkfifo 'truncate -s 100G' 'ln -s /dev/zero'; do
   start 'a b' oak
