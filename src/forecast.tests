@@ -1,15 +1,7 @@
 import random
 import ./buildings { BuildingNumber, plumbing_of }
-import ./choir { Choir }
 import ./plumbing { Plumbing }
-import ./samples { ada, bo, cleo, dev, eve, notes_of, random_notes }
-
-// The duets that the method really asks for.
-fn adas_notes(building: Plumbing) -> Notebook {
-  var singers = Choir(building, allowance(building.showers))
-  _ = method.solve(edit singers) catch _ { panic("the allowance is enough") }
-  singers.notebook
-}
+import ./samples { ada, adas_notes, bo, cleo, dev, eve, notes_of, random_notes }
 
 fn every_pair(showers: ShowerCount) -> List<(Shower, Shower)> {
   var pairs = List<(Shower, Shower)>()

@@ -3,10 +3,10 @@ import ./buildings { BuildingNumber }
 import ./diagram { Link }
 import ./layout
 import ./method
-import ./samples { ada, bo, cleo, dev, eve, notes_of, random_notes, row_house }
+import ./samples { ada, adas_notes, bo, cleo, dev, eve, notes_of, random_notes, row_house }
 
-// Does as the hints say until they say to check, and returns how many duets that took.
-fn follow_hints(building: Plumbing, start: Notebook) -> Int {
+// Does as the hints say until they say to check, and returns the duets that they asked for.
+fn follow_hints(building: Plumbing, start: Notebook) -> List<Duet> {
   var notes = start, plan = Diagram(building.showers)
   loop {
     match next_move(notes, plan) {
@@ -23,15 +23,61 @@ fn follow_hints(building: Plumbing, start: Notebook) -> Int {
   }
 
   expect layout.first_difference(answer.plumbing_of(plan), building) is none
-  notes.duets.size - start.duets.size
+  copy notes.duets[start.duets.size..]
 }
 
 // The script in test/ plays the largest buildings.
 type Smaller = Int where 3 <= it <= 12
 
-test "hints alone win within the allowance" (number: BuildingNumber, showers: Smaller) {
+test "hints alone win, with just Ada's duets" (number: BuildingNumber, showers: Smaller) {
   building = buildings.plumbing_of(number, showers)
-  expect follow_hints(building, Notebook {}) <= method.allowance(showers)
+  asked = follow_hints(building, Notebook {})
+  expect asked == adas_notes(building).duets and asked.size <= method.allowance(showers)
+}
+
+// The same duets in a random order, and each either way round.
+fn jumbled(duets: [Duet], edit rng: random.Rng) -> Notebook {
+  var mixed = copy duets
+  rng.shuffle(edit mixed)
+  for edit duet in mixed {
+    if rng.chance(0.5) { duet = Duet { ..duet, a: duet.b, b: duet.a } }
+  }
+
+  Notebook { duets: mixed }
+}
+
+test "after any of Ada's first duets, however they were sung, the hints ask for the rest" (
+  number: BuildingNumber,
+  showers: Smaller,
+  seed: Int,
+) {
+  building = buildings.plumbing_of(number, showers)
+  hers = adas_notes(building).duets
+  var rng = random.new(seed)
+  count = rng.between(0, hers.size)
+  expect follow_hints(building, jumbled(hers[..count], edit rng)) == hers[count..]
+}
+
+test "with one of her duets missing, or one too many, a hint builds on the notes as they are" (
+  number: BuildingNumber,
+  showers: Smaller,
+  seed: Int,
+) {
+  building = buildings.plumbing_of(number, showers)
+  hers = adas_notes(building).duets
+  var rng = random.new(seed)
+  var notes = jumbled(hers[..rng.between(1, hers.size)], edit rng)
+  if rng.chance(0.5) { _ = notes.duets.pop() }
+  for extra in random_notes(building, edit rng).duets.first_items(rng.between(0, 1)) {
+    if notes.delay(extra.a, extra.b) is none { notes.duets.push(extra) }
+  }
+
+  if hers.first_items(notes.duets.size).all(duet => notes.delay(duet.a, duet.b) is not none) {
+    return
+  }
+
+  first = follow_hints(building, notes).first()
+  expect first.map(duet => (duet.a, duet.b)) == next_duet(deduction.settle(notes, showers), showers)
 }
 
 test "hints lead to the answer from any notes" (
@@ -41,12 +87,12 @@ test "hints lead to the answer from any notes" (
 ) {
   building = buildings.plumbing_of(number, showers)
   var rng = random.new(seed)
-  expect follow_hints(building, random_notes(building, edit rng)) <= method.allowance(showers)
+  expect follow_hints(building, random_notes(building, edit rng)).size <= method.allowance(showers)
 }
 
 test "hints build on the player's own duets" {
   pairs: List<(Shower, Shower)> = [(cleo, dev), (cleo, eve), (dev, eve), (bo, cleo), (bo, eve)]
-  expect follow_hints(row_house(), notes_of(row_house(), pairs)) <= 3
+  expect follow_hints(row_house(), notes_of(row_house(), pairs)).size <= 3
 }
 
 test "a diagram that can't be right is pointed out, even if no single duet clashes with it" {

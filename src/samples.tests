@@ -1,5 +1,7 @@
 // Plumbing that several modules' tests share.
 import random
+import ./choir { Choir }
+import ./method
 import ./notebook { Duet, Notebook }
 import ./plumbing { Beats, Pipe, Plumbing, Shower }
 
@@ -25,6 +27,13 @@ pub fn row_house() -> Plumbing {
 
 pub fn notes_of(building: Plumbing, pairs: [(Shower, Shower)]) -> Notebook {
   Notebook { duets: pairs.map(((a, b)) => Duet { a, b, beats: building.delay(a, b) }) }
+}
+
+// The duets that the method really asks for.
+pub fn adas_notes(building: Plumbing) -> Notebook {
+  var singers = Choir(building, method.allowance(building.showers))
+  _ = method.solve(edit singers) catch _ { panic("the allowance is enough") }
+  singers.notebook
 }
 
 // Up to five duets for each shower, chosen at random.
