@@ -10,7 +10,9 @@ junction and pipe before the hot water runs out.
 
 Type `help` for the commands. `locate` shows how three measurements find a junction, `hint`
 suggests a move, and `solve` gives up and shows the program's own method at work. When you win,
-you're told how many duets that method takes, which is the score to beat.
+you're told how many duets that method takes, which is the score to beat. Do just what the hints
+say from the start, and you win with exactly her duets. Once you've sung others, a hint builds on
+your notes, and may not be a duet of hers.
 
 The second command above is the smallest game there is. Your lines are marked with `>` here:
 
@@ -155,8 +157,8 @@ three gaps:
 - The words and numbers that are printed, apart from the start of a duet's reply. Delays and
   `locate`'s sums are compared with a plain model, in buildings of up to 26 showers.
 - That no line crashes the game.
-- That the duet which a hint suggests is a good one, and that following the hints from the start
-  wins within the allowance.
+- That a hint names Ada's next duet while you've heard just her first ones, and a good one otherwise.
+- That following the hints from the start wins with exactly her duets.
 - That another duet never loses a delay that was deduced, or brings `thrifty` back into reach.
 - A street's refusals: options that differ, a damaged file, a disk that fails, and a second run.
 

@@ -4,6 +4,7 @@ part proofs/hints
 import ./answer
 import ./deduction { Settled, Sighting }
 import ./diagram { Clash, Diagram }
+import ./method
 import ./notebook { Duet, Notebook }
 import ./plumbing { Plumbing, Shower, ShowerCount, path_beats }
 import ./routes
@@ -45,7 +46,7 @@ fn next_partner(piece: Settled, newcomer: Shower) -> Shower {
   }) else panic("a junction's third pipe leads to a shower")
 }
 
-// Returns none if the whole building is settled.
+// A duet that builds on any notes. Returns none if the whole building is settled.
 fn next_duet(piece: Settled, showers: ShowerCount) -> (Shower, Shower)? {
   claim if result is none {
     every shower: Shower {
@@ -95,7 +96,11 @@ pub fn next_move(notes: Notebook, plan: Diagram) -> Hint {
   }
 
   if deduction.next_sighting(plan, piece.known) is some(sighting) { return :locate(sighting) }
-  if next_duet(piece, plan.showers) is some((a, b)) { return :sing(a, b) }
+  if next_duet(piece, plan.showers) is some(useful) {
+    // Ada goes on with her own method, unless the player has strayed from it.
+    (a, b) = method.next_duet(notes, plan.showers) else useful
+    return :sing(a, b)
+  }
 
   missing = answer.left_out(plan)
   prove every building: Plumbing {

@@ -8,9 +8,12 @@
 //
 // The partner is always at the end of the more crowded branches, so each try at least halves the
 // showers that are left to try. That's what keeps the method within the allowance.
+//
+// Its claims are about a live choir, since an echo has no plumbing to be right about.
 part proofs/method, proofs/count
 
-import ./choir { Choir }
+import ./choir { Choir, NoDuetsLeft }
+import ./notebook { Notebook }
 import ./plumbing {
   Pipe, Plumbing, Shower, ShowerCount, feeds, first_shower, fork_depth, is_tree, joins, path_beats,
 }
@@ -65,13 +68,17 @@ pub fn best_partner(pipe: Pipe) -> (Shower, Int) {
 
 // Returns the pipe with the newcomer added, who is known to be `depth` beats below its top.
 fn place(pipe: Pipe, newcomer: Shower, depth: Int, edit choir: Choir) -> Pipe {
+  spec is_live = (old choir).is_live()
   spec truth = (old choir).truth().trunk
-  proved require belongs_below(pipe, newcomer, depth, truth)
-  claim if succeeds { is_grown(result, pipe, newcomer, depth, truth) }
-  claim choir.truth() == old choir.truth()
-  claim choir.duets_left() >= old choir.duets_left() - most_partners(tips(pipe))
-  claim if fails { old choir.duets_left() < most_partners(tips(pipe)) }
-  claim if succeeds {
+  proved require if is_live { belongs_below(pipe, newcomer, depth, truth) }
+  claim if is_live and succeeds { is_grown(result, pipe, newcomer, depth, truth) }
+  claim choir.sounds_like(old choir)
+  claim if is_live {
+    choir.duets_left() >= old choir.duets_left() - most_partners(tips(pipe))
+  }
+
+  claim if is_live and fails { old choir.duets_left() < most_partners(tips(pipe)) }
+  claim if is_live and succeeds {
     bare(result) == grown(bare(pipe), newcomer, truth)
       and choir.duets_left() >= old choir.duets_left() - tries(bare(pipe), newcomer, truth)
   }
@@ -79,90 +86,132 @@ fn place(pipe: Pipe, newcomer: Shower, depth: Int, edit choir: Choir) -> Pipe {
   decreases (tips(pipe), 1)
 
   (partner, partner_depth) = best_partner(pipe)
-  proof plumbing.path_passes_fork(truth, partner, newcomer)
+  proof if is_live { plumbing.path_passes_fork(truth, partner, newcomer) }
   fork = beats_to_junction(depth, partner_depth, choir.sing(partner, newcomer))
   branch_off(pipe, newcomer, depth, fork, edit choir)
 }
 
 // The same, once it's known that the newcomer leaves the way to the best partner `fork` beats down.
 fn branch_off(pipe: Pipe, newcomer: Shower, depth: Int, fork: Int, edit choir: Choir) -> Pipe {
+  spec is_live = (old choir).is_live()
   spec truth = (old choir).truth().trunk
-  proved require belongs_below(pipe, newcomer, depth, truth)
-  proved require fork_depth(truth, crowded_tip(pipe), newcomer)
-    == top_of(newcomer, depth, truth) + fork
-  claim if succeeds { is_grown(result, pipe, newcomer, depth, truth) }
-  claim choir.truth() == old choir.truth()
-  claim choir.duets_left() >= old choir.duets_left() - (most_partners(tips(pipe)) - 1)
-  claim if fails { old choir.duets_left() < most_partners(tips(pipe)) - 1 }
-  claim if succeeds {
+  proved require if is_live { belongs_below(pipe, newcomer, depth, truth) }
+  proved require if is_live {
+    fork_depth(truth, crowded_tip(pipe), newcomer) == top_of(newcomer, depth, truth) + fork
+  }
+
+  claim if is_live and succeeds { is_grown(result, pipe, newcomer, depth, truth) }
+  claim choir.sounds_like(old choir)
+  claim if is_live {
+    choir.duets_left() >= old choir.duets_left() - (most_partners(tips(pipe)) - 1)
+  }
+
+  claim if is_live and fails { old choir.duets_left() < most_partners(tips(pipe)) - 1 }
+  claim if is_live and succeeds {
     bare(result) == grown(bare(pipe), newcomer, truth)
       and choir.duets_left() >= old choir.duets_left() - (tries(bare(pipe), newcomer, truth) - 1)
   }
 
   decreases (tips(pipe), 0)
 
-  proof forks_above_both(truth, crowded_tip(pipe), newcomer)
-  proof overshoots_by(pipe, newcomer, depth, fork, truth)
+  proof if is_live { forks_above_both(truth, crowded_tip(pipe), newcomer) }
+  proof if is_live { overshoots_by(pipe, newcomer, depth, fork, truth) }
   if fork < pipe.beats {
-    prove 1 <= fork < depth  // So both new pipes have a length.
+    prove if is_live { 1 <= fork < depth }  // So both new pipes have a length.
     rest = Pipe { beats: pipe.beats - fork, end: copy pipe.end }
     branch = Pipe { beats: depth - fork, end: :shower(newcomer) }
-    proof new_junction_fits(pipe, rest, branch, newcomer, depth, fork, truth)
+    proof if is_live {
+      new_junction_fits(pipe, rest, branch, newcomer, depth, fork, truth)
+    }
+
     return Pipe { beats: fork, end: :junction(rest, branch) }
   }
 
-  prove pipe.end is :junction(_, _)  // So the next line can't panic.
+  prove if is_live { pipe.end is :junction(_, _) }  // So the next line can't panic.
   :junction(left, right) = pipe.end else panic("no pipe branches off at a shower, or beyond one")
   (crowded, other) = crowded_first(left, right)
   below = depth - pipe.beats
   if fork == pipe.beats {
-    proof is_down_third_pipe(pipe, crowded, other, newcomer, depth, truth)
+    proof if is_live {
+      is_down_third_pipe(pipe, crowded, other, newcomer, depth, truth)
+    }
+
     branch = place(other, newcomer, below, edit choir)
-    proof branch_grows(pipe, other, crowded, branch, newcomer, depth, truth)
+    proof if is_live {
+      branch_grows(pipe, other, crowded, branch, newcomer, depth, truth)
+    }
+
     Pipe { beats: pipe.beats, end: :junction(copy crowded, branch) }
   } else {
-    proof is_down_same_branch(pipe, crowded, other, crowded_tip(crowded), newcomer, depth, truth)
+    proof if is_live {
+      is_down_same_branch(pipe, crowded, other, crowded_tip(crowded), newcomer, depth, truth)
+    }
+
     branch = branch_off(crowded, newcomer, below, fork - pipe.beats, edit choir)
-    proof branch_grows(pipe, crowded, other, branch, newcomer, depth, truth)
+    proof if is_live {
+      branch_grows(pipe, crowded, other, branch, newcomer, depth, truth)
+    }
+
     Pipe { beats: pipe.beats, end: :junction(branch, copy other) }
   }
 }
 
-// Works out the plumbing. If the duets run out, it fails with the one that it wanted next.
+// Works out the plumbing. If the choir can't sing a duet that it wants, it fails with that one.
 pub fn solve(edit choir: Choir) -> Plumbing {
-  claim terminates
-  claim if old choir.duets_left() >= allowance(choir.showers()) { succeeds }
-  claim if succeeds {
-    result.showers == choir.showers() and every a: Shower, b: Shower {
-      path_beats(result.trunk, a, b) == path_beats(choir.truth().trunk, a, b)
-    }
-  }
-
-  claim choir.truth() == old choir.truth()
-  claim if succeeds {
-    choir.duets_left() >= old choir.duets_left() - duets_for(choir.showers(), choir.truth().trunk)
-  }
-
+  spec is_live = (old choir).is_live()
   spec truth = (old choir).truth().trunk
+  claim terminates
+  claim if is_live and old choir.duets_left() >= allowance(choir.showers()) { succeeds }
+  claim if is_live and succeeds {
+    result.showers == choir.showers()
+      and every a: Shower, b: Shower { path_beats(result.trunk, a, b) == path_beats(truth, a, b) }
+  }
+
+  claim choir.sounds_like(old choir)
+  claim if is_live and succeeds {
+    choir.duets_left() >= old choir.duets_left() - duets_for(choir.showers(), truth)
+  }
+
   var trunk = Pipe { beats: choir.sing(first_shower, 1), end: :shower(1) }
   for newcomer in 2..choir.showers() {
-    invariant joins(trunk, newcomer) and tips(trunk) == newcomer - 1 and fits(trunk, 0, truth)
-    invariant choir.duets_left() >= old choir.duets_left() - most_duets(newcomer)
+    invariant choir.sounds_like(old choir)
+    invariant if is_live {
+      joins(trunk, newcomer) and tips(trunk) == newcomer - 1 and fits(trunk, 0, truth)
+    }
+
+    invariant if is_live {
+      choir.duets_left() >= old choir.duets_left() - most_duets(newcomer)
+    }
 
     // The layout so far decides how many duets the next newcomer takes.
-    invariant bare(trunk) == layout_of(newcomer, truth)
-    invariant choir.duets_left() >= old choir.duets_left() - duets_for(newcomer, truth)
+    invariant if is_live { bare(trunk) == layout_of(newcomer, truth) }
+    invariant if is_live {
+      choir.duets_left() >= old choir.duets_left() - duets_for(newcomer, truth)
+    }
 
-    proof from_first_shower(truth, newcomer)
+    proof if is_live { from_first_shower(truth, newcomer) }
     depth = choir.sing(first_shower, newcomer)
     trunk = place(trunk, newcomer, depth, edit choir)
   }
 
-  prove every a: Shower, b: Shower { path_beats(trunk, a, b) == path_beats(truth, a, b) } by {
-    plumbing.path_passes_fork(trunk, a, b)
-    plumbing.path_passes_fork(truth, a, b)  // The same forks give the same delays.
+  proof if is_live {
+    prove every a: Shower, b: Shower { path_beats(trunk, a, b) == path_beats(truth, a, b) } by {
+      plumbing.path_passes_fork(trunk, a, b)
+      plumbing.path_passes_fork(truth, a, b)  // The same forks give the same delays.
+    }
   }
 
-  prove joins(trunk, choir.showers())  // So the next line can't panic.
+  prove if is_live { joins(trunk, choir.showers()) }  // So the next line can't panic.
   Plumbing.of(choir.showers(), trunk) else panic("each shower was placed once")
+}
+
+// The duet that the method asks for next, or none unless the notes hold just its first ones. They
+// do if it has used them all when it comes to one that they lack.
+pub fn next_duet(notes: Notebook, showers: ShowerCount) -> (Shower, Shower)? {
+  var echo = Choir.echo(notes, showers)
+  _ = solve(edit echo) catch NoDuetsLeft { a, b } {
+    if echo.duets_left() == 0 { return (a, b) }
+  }
+
+  none
 }

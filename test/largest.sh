@@ -20,3 +20,4 @@ done
 
 ask check
 grep -q "That's it!" out
+grep -q "just as many as Ada's own method" out
