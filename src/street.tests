@@ -107,6 +107,14 @@ test "the stars in reach don't tell apart two buildings that have sounded the sa
   expect quick.win().contains("Ada's own method takes 7.\nStars: solved, unaided.")
 }
 
+test "thrifty can be listed after it's lost, even where the notes settle the pipes" {
+  var street = street_from(59, 6)
+  _ = street.say(["a c", "a f", "b c", "b d", "b e", "b f", "c d", "c e", "d e", "e f"])
+  expect street.reply("street").contains("10 duets so far. In reach: solved, unaided, thrifty.\n")
+  expect street.reply("help").contains("\"thrifty\" can still be listed after it's lost")
+  expect street.win().contains("Ada's own method takes 9.\nStars: solved, unaided.")
+}
+
 test "after Ada's own duets, one more loses thrifty" {
   var street = street_from(1, 5)
   _ = street.say(["a b", "a c", "b c", "a d", "b d", "a e", "b e", "e b"])
