@@ -1,12 +1,5 @@
 # Notes
 
-## Open questions
-- Should `street` drop `thrifty` as soon as I pass Ada's count, even where that breaks rule 9? Her
-  count depends on the pipes. With five showers, buildings 1068 and 2002 give the same delays for
-  `a b`, `a c`, `a d`, `b c`, `b d`, `b e`, `c d` and `d e`, and she takes 8 duets in one and 7 in
-  the other. The line would tell them apart for free. Here rule 9 wins: `thrifty` drops out only
-  once my own notes show that it's lost, so it can be listed and then not be earned.
-
 ## What must always hold
 1. Every delay that I'm told is the exact sum of the pipes on the only path between the two showers.
 2. The right plumbing wins, whatever I call its junctions and in whatever order I draw it. No other
@@ -66,14 +59,15 @@
   the diagram. A finished one prints only its list, and exits with 0.
 - `street` is free, and isn't a hint. It lists the buildings that have ended, then the one that I'm
   in, with its duets so far and the stars in reach, and then the total of those that are earned.
-- `solved` is always in reach, and `unaided` is until I use `hint`. `thrifty` is until I've used
-  more duets than Ada could take in any layout that my notes leave open. A tie keeps it, and once
-  it's gone it stays gone. If the notes settle the pipes, or hold all her duets, that's her true
-  count.
+- `solved` is always in reach, and `unaided` is until I use `hint`. `thrifty` can still be listed
+  after it's lost. Rule 9 wins: Ada's count depends on the pipes, so it's a secret until the
+  building ends.
+- `thrifty` drops out once I've used more duets than Ada takes in any layout that the program hasn't
+  ruled out from my notes. A tie keeps it, and once it's gone it stays gone.
 - A layout is ruled out by comparing Ada's and three others' delays, heard or deduced. That misses
-  some, such as those that need a pipe of over 9 beats. Where more than 1,000 are open for the first
-  showers, which takes a building of nine or more, Ada is allowed her worst case for the rest. Both
-  can only keep `thrifty` listed for longer.
+  some, even where my notes settle the pipes. Where more than 1,000 are open for the first showers,
+  which takes a building of nine or more, Ada is allowed her worst case for the rest. Both can only
+  keep `thrifty` listed for longer, which may be to the last duet.
 - `quit` gives nothing up.
 - FILE is made before the welcome, and what a line changes is kept before its reply is shown. A run
   that's killed between the two has made the move, and that reply isn't shown later.

@@ -49,7 +49,8 @@ pub const street_help = """
   The street
     street         List the buildings that have ended, and your stars. It's free.
                    It also shows this building's duets so far, and the stars in
-                   reach. "thrifty" stays there until your notes show it's lost.
+                   reach. "thrifty" can still be listed after it's lost, since
+                   Ada's count is a secret until the building ends.
     Your place is kept after every line, so "quit" gives nothing up.
   Stars
     solved         Win. A loss or "solve" earns no stars, and you move on.
