@@ -31,10 +31,10 @@
 - Checking is free if the diagram is unfinished, or clashes with a duet that was heard. A right
   answer wins even with no duets left, and even if it was a guess.
 - Hints cost no duets. After wasted duets, what's left may not be enough to follow them.
-- While the duets that I've heard are just the first ones that Ada's method sings in this building, in
-  any order and either way round, a hint that names a duet names her next one. Her partner, or Ada,
-  comes first and the newcomer second. With any other notes, it picks a duet that builds on them.
-  A hint to draw, mend or check comes before either.
+- While the duets that I've heard are just the first ones that Ada's method sings in this building,
+  in any order and either way round, a hint that names a duet names her next one. Her partner, or
+  Ada, comes first and the newcomer second. With any other notes, it picks a duet that builds on
+  them. A hint to draw, mend or check comes before either.
 - `locate` and hints also use delays that follow from the notes. Two showers that leave a known path
   at different junctions give the delay between them, and that one is used in turn. A delay that was
   deduced is never lost, and a hint never asks for it. They can miss what no such steps reach, such

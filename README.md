@@ -131,10 +131,11 @@ three gaps:
 - A street that's reopened is the one that was saved: the same duets, diagram, `undo`, hints taken
   and stars, and the same reply to `street`. Reading the file from the disk is only tested.
 - The game prints nothing until the street is in FILE, and no reply is ready until your whole place
-  has just been found there or saved there. That a save survives a kill or a power cut is only tested.
-- No reply is ready if FILE is found to hold anything but what this run last kept, and each save asks
+  has just been found there or saved there. That a save survives a kill or a power cut is only
+  tested.
+- No reply is ready if FILE is found to hold anything but what this run last kept. Each save asks
   the library to replace only those bytes, or a FILE that has gone. That the library keeps to that,
-  and the exit code and message for a change, are only tested.
+  that an identical copy is accepted, and the exit code and message for a change are only tested.
 - A building earns `solved` just when you check the right diagram, `unaided` just when it's solved
   with no `hint`, and `thrifty` just when it's solved in no more duets than Ada's count. That her
   count is exactly what her method takes is only tested.
@@ -157,7 +158,8 @@ three gaps:
 - The words and numbers that are printed, apart from the start of a duet's reply. Delays and
   `locate`'s sums are compared with a plain model, in buildings of up to 26 showers.
 - That no line crashes the game.
-- That a hint names Ada's next duet while you've heard just her first ones, and a good one otherwise.
+- That a hint names Ada's next duet while you've heard just her first ones, and a good one
+  otherwise.
 - That following the hints from the start wins with exactly her duets.
 - That another duet never loses a delay that was deduced, or brings `thrifty` back into reach.
 - A street's refusals: options that differ, a damaged file, a disk that fails, and a second run.
