@@ -1,11 +1,9 @@
-// These tests run the real main on a simulated machine.
-import sim
-import server/scenarios {
-  HostProcess, becomes_true, check_all_or_nothing, check_concurrent, read_file_bytes, remove_file,
-  run_command, set_disk_fault, start_command, write_file,
-}
+// These tests, and those in scenes/, run the real main on a simulated machine. The ones here are
+// about the options and the input.
+import server/scenarios { becomes_true, run_command, start_command }
+import ./scenes/elm_street { begin, reopen }
 
-fn with_game(scene: fn()) { scenarios.run(main, autostart: false, scene) }
+pub fn with_game(scene: fn()) { scenarios.run(main, autostart: false, scene) }
 
 test "each line is answered before the next is read" with scenarios {
   with_game(() => {
@@ -50,9 +48,6 @@ test "a long delay is printed in full" with scenarios {
   })
 }
 
-const begin = "--street elm.street -s 3 -b 2"
-const reopen = "--street elm.street"
-
 test "a new street begins with the usual welcome, and by default with 7 showers" with scenarios {
   with_game(() => {
     expect run_command(begin).stdout.starts_with("{run_command("-s 3 -b 2").stdout}Door 1 of 5:")
@@ -61,279 +56,6 @@ test "a new street begins with the usual welcome, and by default with 7 showers"
     doorway = street[street.find_bytes("Door 1") else panic("it has a doorway")..]
     expect doorway.contains("with 17 duets left.")
     expect run_command("--street oak.street").stdout.starts_with(doorway)
-  })
-}
-
-test "options that differ from the first building are refused, and named" with scenarios {
-  with_game(() => {
-    _ = run_command(begin, input: "solve\n")
-    before = read_file_bytes("elm.street")
-    for (options, named) in [
-      ("-s 7", "--showers 3"),
-      ("-s 3 -b 3", "--building 2"),
-      ("-s 4 -b 0", "--showers 3 --building 2"),
-    ] {
-      result = run_command("{reopen} {options}", input: "solve\n")
-      expect result.exit_code == 2 and result.stdout == ""
-      expect result.stderr.ends_with(" began with {named}\n")
-    }
-
-    expect read_file_bytes("elm.street") == before
-    expect run_command(begin).stdout.starts_with("Door 2 of 5: building 3,")
-  })
-}
-
-fn expect_refusal(path: Str) {
-  result = run_command("--street {path}", input: "a b\n")
-  expect result.exit_code == 1 and result.stdout == "" and result.stderr.contains(path)
-}
-
-test "a file that's empty, cut short or something else is refused, and left alone" with scenarios {
-  with_game(() => {
-    _ = run_command(begin, input: "a b\n")
-    whole = read_file_bytes("elm.street") else panic("it was made")
-    for contents in [whole[..0], whole[..9], whole[..whole.size - 1], "soap\nshampoo\n".bytes] {
-      write_file("shopping.txt", contents)
-      expect_refusal("shopping.txt")
-      expect read_file_bytes("shopping.txt") == contents
-      expect read_file_bytes("shopping.txt.lock") is none
-    }
-  })
-}
-
-test "a street can't be kept in a folder's place, or where there's no folder" with scenarios {
-  with_game(() => {
-    write_file("bathroom/towel", "not a folder\n")
-    expect_refusal(each("bathroom", "bathroom/towel/elm.street", "attic/elm.street"))
-  })
-}
-
-// Starts a street, and leaves it waiting after one duet.
-fn playing() -> HostProcess {
-  game = start_command(begin)
-  game.type_text("a b\n")
-  expect becomes_true(1s, () => game.stdout().ends_with("2 duets left.\n\n"))
-  game
-}
-
-test "a second run is refused, until the first has ended or been killed" with scenarios {
-  with_game(() => {
-    game = playing()
-    before = read_file_bytes("elm.street")
-    expect_refusal("elm.street")
-    expect read_file_bytes("elm.street") == before
-    expect run_command("--street oak.street").exit_code == 0
-
-    if each(true, false) { game.signal(:kill) } else { game.close_input() }
-    _ = game.wait_for_exit(1s)
-    expect run_command(reopen).stdout.starts_with("Door 1 of 5: building 2, with 2 duets left.")
-  })
-}
-
-test "two runs at once never lose each other's moves" with scenarios {
-  with_game(() => {
-    if each(true, false) { _ = run_command(begin) }
-    check_concurrent(
-      begin,
-      begin,
-      reads: [begin],
-      busy: ["open in another run"],
-      first_input: "a b\n",
-      second_input: "a c\n",
-    )
-  })
-}
-
-test "a line that can't be kept gets no reply, and nor does a run that can't write" with scenarios {
-  with_game(() => {
-    game = playing()
-    (shown, before) = (game.stdout(), read_file_bytes("elm.street"))
-    set_disk_fault(:full)
-    game.type_text("{each("a c", "hint", "pipe a b 3", "solve")}\nnotes\n")
-    expect game.wait_for_exit(1s) == 1
-    expect game.stdout() == shown and game.stderr().contains("elm.street")
-
-    expect_refusal("elm.street")
-    expect_refusal("oak.street")
-    expect read_file_bytes("elm.street") == before and read_file_bytes("oak.street") is none
-  })
-}
-
-test "a kill, a power cut or a bad disk leaves a duet made or not made" with scenarios {
-  with_game(() => {
-    _ = run_command(begin, input: "pipe a b 3\n")
-    check_all_or_nothing(reopen, input: "a b\n", reads: [reopen])
-  })
-}
-
-test "whatever fails, each reply that was shown has been kept" with scenarios {
-  with_game(() => {
-    shown = simulate(() => run_command(begin, input: "a b\nsolve\na b\n")).stdout
-    if shown.contains("VOICES") { expect read_file_bytes("elm.street") is not none }
-
-    later = run_command(begin)
-    expect later.exit_code == 0
-    is_next_door = later.stdout.starts_with("Door 2")
-    if shown.contains("10 beats later") { expect is_next_door or later.stdout.contains("Bo    10") }
-    if shown.contains("Ada starts afresh") { expect is_next_door }
-    if shown.contains("Stars: none.") and shown.ends_with("2 duets left.\n\n") {
-      expect later.stdout.starts_with("Door 2 of 5: building 3, with 2 duets left.")
-    }
-  })
-}
-
-const win_first_door = "pipe a b 10\ntap c a b 2 7\ncheck\n"
-
-// Types the line, which has to end the run without a reply, and leave the file alone.
-fn expect_change_noticed(game: HostProcess, line: Str) {
-  (shown, theirs) = (game.stdout(), read_file_bytes("elm.street"))
-  game.type_text("{line}\n")
-  expect game.wait_for_exit(1s) == 1
-  expect game.stdout() == shown and game.stderr() == "voices: elm.street has changed\n"
-  expect read_file_bytes("elm.street") == theirs
-}
-
-test "a run that's left open doesn't wipe out stars that were won elsewhere" with scenarios {
-  with_game(() => {
-    game = playing()
-    if each(true, false) {
-      _ = run_command("--street copy -s 3 -b 2", input: win_first_door)
-      write_file("elm.street", read_file_bytes("copy") else panic("it was made"))
-    } else {
-      remove_file("elm.street.lock")
-      expect run_command(reopen, input: win_first_door).exit_code == 0
-    }
-
-    expect_change_noticed(game, each("a c", "quit"))
-    expect run_command(reopen, input: "street\n").stdout.ends_with("\n3 of 15 stars.\n\n")
-  })
-}
-
-test "a place that's said to be kept is there, even if FILE was removed" with scenarios {
-  with_game(() => {
-    game = playing()
-    before = read_file_bytes("elm.street")
-    remove_file("elm.street")
-    game.type_text("quit\n")
-    expect game.wait_for_exit(1s) == 0 and game.stdout().ends_with("\nYour place is kept.\n\n")
-    expect read_file_bytes("elm.street") == before
-  })
-}
-
-// One of each kind of line: those that change the street, end a building or the run, or do nothing.
-table Typed  | line: Str {
-  duet       | "a b"
-  other_duet | "a c"
-  hint       | "hint"
-  pipe       | "pipe a b 3"
-  undo       | "undo"
-  solve      | "solve"
-  notes      | "notes"
-  street     | "street"
-  help       | "help"
-  slip       | "sing"
-  blank      | " "
-  quit       | "quit"
-}
-
-// What something else may do to FILE while a run waits for a line.
-type Meddling =
-  | restore(saves_ago: u8)  // With 0, it's an identical copy.
-  | cut_short(u8)
-  | flip_bit(u8)
-  | add_byte(u8)
-  | second_run(Typed)
-  | remove
-
-// `saves` has all that the open run has kept, latest last.
-fn Meddling.carry_out(self, saves: [List<u8>]) {
-  var contents = copy saves[saves.size - 1]
-  match self {
-    :restore(ago) => contents = saves[saves.size - 1 - Int(ago) % saves.size]
-    :cut_short(at) => contents.truncate(Int(at) % contents.size)
-    :flip_bit(at) => contents[Int(at) % contents.size] ^= 1
-    :add_byte(byte) => contents.push(byte)
-    :second_run(typed) => {
-      remove_file("elm.street.lock")
-      _ = run_command(begin, input: "{typed.line}\n")
-      return
-    }
-    :remove => {
-      remove_file("elm.street")
-      return
-    }
-  }
-
-  write_file("elm.street", contents)
-}
-
-type Event = type_in(Typed) | meddle(Meddling)
-
-// The model is a street that has no file.
-test "whatever is done to FILE, a run stops if it's changed, and else keeps its place there" (
-  events: List<Event>,
-) with scenarios {
-  with_game(() => {
-    var model = Street(Address { number: 2, showers: 3 })
-    var shown = "{model.welcome()}\n\n", saves: List<List<u8>> = [model.diary.encode()]
-    game = start_command(begin)
-    expect becomes_true(1s, () => game.stdout() == shown)
-    for event in events {
-      if event is :meddle(meddling) { meddling.carry_out(saves) }
-      :type_in(typed) = event else continue
-      if read_file_bytes("elm.street") is some(found) and found != model.diary.encode() {
-        expect_change_noticed(game, typed.line)
-        return
-      }
-
-      game.type_text("{typed.line}\n")
-      if typed is not :blank { shown.add("{model.reply(typed.line)}\n\n") }
-      expect game.wait_for_exit(1s) == if model.is_over() { some(0) } else { none }
-      expect game.stdout() == shown and read_file_bytes("elm.street") == model.diary.encode()
-      if model.is_over() { return }
-      saves.push(model.diary.encode())
-    }
-  })
-}
-
-test "no line gets a reply if FILE has gone and can't be made again" with scenarios {
-  with_game(() => {
-    game = playing()
-    shown = game.stdout()
-    remove_file("elm.street")
-    set_disk_fault(:full)
-    game.type_text("{each(Typed.all).line}\n")
-    expect game.wait_for_exit(1s) == 1
-    expect game.stdout() == shown and game.stderr().starts_with("voices: can't play elm.street: ")
-  })
-}
-
-test "a change at any moment is kept, but for the instant before a save takes its place"
-    with scenarios {
-  with_game(() => {
-    _ = run_command("--street copy -s 3 -b 2", input: win_first_door)
-    theirs = read_file_bytes("copy") else panic("it was made")
-    _ = run_command(begin)
-    ours = read_file_bytes("elm.street") else panic("it was made")
-
-    var lost = List<Int>(), operation = 0
-    loop {
-      operation += 1
-      write_file("elm.street", ours)
-      (_, change) = sim.pause_at_file_operation(
-        operation,
-        1m,
-        () => run_command(begin, input: "a b\n"),
-        _ => write_file("elm.street", theirs),
-      )
-
-      if change is none { break }
-      if not run_command(reopen).stdout.starts_with("Door 2") { lost.push(operation) }
-    }
-
-    // The run saves as it starts, and again for the duet. Each save looks for the last time once
-    // its new file is on the disk, and takes five more operations to rename that.
-    expect lost.size <= 2 * 5
   })
 }
 
