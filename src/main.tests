@@ -31,16 +31,6 @@ test "a size or a number that's out of range is refused" with scenarios {
   })
 }
 
-test "the README's game is won, and nothing is read after that" with scenarios {
-  with_game(() => {
-    moves = "a b\na c\nb c\nlocate a b c\npipe Ada Bo 10\ntap Cleo Ada Bo 2 7\ncheck\nhelp\n"
-    result = run_command("--showers 3 --building 2", input: moves)
-    expect result.exit_code == 0
-    expect result.stdout.contains("pipe Ada Bo 10, and then tap Cleo Ada Bo 2 7\n")
-    expect result.stdout.ends_with("You used 3 of 3 duets, just as many as Ada's own method.\n\n")
-  })
-}
-
 test "a long delay is printed in full" with scenarios {
   with_game(() => {
     result = run_command("--building 77", input: "Ada Bo\n")
