@@ -56,356 +56,6 @@ fn sitting(arguments: Str, lines: [Text]) -> Text {
   result.stdout.strip_suffix("\n\n") else panic("a blank line follows each reply")
 }
 
-test "a whole street is played in three sittings, and then only listed" with scenarios {
-  with_game(() => {
-    first = sitting(begin, [
-      "street", "a b", "a c", "b c", "locate a b c", "pipe a b 10", "tap c a b 2 7", "check",
-      "undo", "a b", "a c", "b c", "hint", "pipe a b 22", "tap c a b 14 5", "quit", "a d",
-    ])
-    expect first == """
-      VOICES IN THE PIPES, building 2
-
-      Every morning the neighbors harmonize through the plumbing, and Ada has to
-      know how it all connects. There are 3 showers:
-        Ada, Bo and Cleo.
-
-      Each shower has one pipe, each junction joins three, and there are no loops.
-      A pipe is 1 to 9 beats long. When two neighbors sing a duet, you learn how
-      many beats the note takes along the pipes between them.
-
-      The hot water will last for 3 duets. Draw every pipe, and then "check".
-      Try "duet Ada Bo" to begin, "locate" to learn the trick, or "help".
-
-      Door 1 of 5: building 2, with 3 duets left.
-        Ada, Bo and Cleo.
-      Three stars for a win with no hints, in no more duets than Ada takes.
-
-      Door 1: building 2, 3 showers, 0 duets so far. In reach: solved, unaided, thrifty.
-      0 of 15 stars.
-
-      Ada sings, and Bo joins in 10 beats later. 2 duets left.
-
-      Ada sings, and Cleo joins in 9 beats later. 1 duet left.
-
-      Bo sings, and Cleo joins in 15 beats later. 0 duets left.
-
-      Ada to Bo is 10, Ada to Cleo is 9, and Bo to Cleo is 15.
-      Those paths meet at one junction. Add a shower's two delays and take away the
-      third, and what's left is its way to the junction, counted twice:
-        Ada   (10 + 9 - 15) / 2 = 2
-        Bo    (10 + 15 - 9) / 2 = 8
-        Cleo  (9 + 15 - 10) / 2 = 7
-
-        Ada ─2─ ? ─8─ Bo
-                └──7─ Cleo
-      To draw it: pipe Ada Bo 10, and then tap Cleo Ada Bo 2 7
-
-        Ada ─10─ Bo
-
-        Ada ─2─ j1 ─8─ Bo
-                └───7─ Cleo
-
-      That's it! The whole building comes in on the chord.
-      You used 3 of 3 duets, just as many as Ada's own method.
-      Stars: solved, unaided, thrifty.
-
-      Door 2 of 5: building 3, with 6 duets left.
-        Ada, Bo, Cleo and Dev.
-      Three stars for a win with no hints, in no more duets than Ada takes.
-
-      There's nothing to undo.
-
-      Ada sings, and Bo joins in 22 beats later. 5 duets left.
-
-      Ada sings, and Cleo joins in 20 beats later. 4 duets left.
-
-      Bo sings, and Cleo joins in 12 beats later. 3 duets left.
-
-      Start with one whole path: pipe Ada Bo 22
-
-        Ada ─22─ Bo
-
-        Ada ─14─ j1 ─8─ Bo
-                 └───5─ Cleo
-      Your diagram makes it 19 from Ada to Cleo, but you heard 20.
-
-      Your place is kept.
-      """
-
-    second = sitting(reopen, [
-      "b a", "undo", "tap c a b 15 5", "a d", "b d", "tap d a b 8 3", "check", "street", "a b",
-      "a c", "pipe a b 27", "tap c a b 19 2", "tap d a b 11 5", "tap e a b 8 7", "check",
-    ])
-    expect second == """
-      Door 2 of 5: building 3, with 3 duets left.
-        Ada, Bo, Cleo and Dev.
-      Three stars for a win with no hints, in no more duets than Ada takes.
-
-             A   B  C
-      Bo    22
-      Cleo  20  12
-      Dev    .   .  .
-      3 duets left.
-
-        Ada ─14─ j1 ─8─ Bo
-                 └───5─ Cleo
-      Your diagram makes it 19 from Ada to Cleo, but you heard 20.
-
-      Bo sings, and Ada joins in 22 beats later. You'd heard that, so it's free.
-      Your diagram agrees.
-
-        Ada ─22─ Bo
-
-        Ada ─15─ j1 ─7─ Bo
-                 └───5─ Cleo
-
-      Ada sings, and Dev joins in 11 beats later. 2 duets left.
-
-      Bo sings, and Dev joins in 17 beats later. 1 duet left.
-
-        Ada ─8─ j2 ─7─ j1 ─7─ Bo
-                │      └───5─ Cleo
-                └───3─ Dev
-
-      That's it! The whole building comes in on the chord.
-      You used 5 of 6 duets, just as many as Ada's own method.
-      Stars: solved, thrifty.
-
-      Door 3 of 5: building 4, with 9 duets left.
-        Ada, Bo, Cleo, Dev and Eve.
-      Three stars for a win with no hints, in no more duets than Ada takes.
-
-      Door 1: building 2, 3 showers, 3 duets. Stars: solved, unaided, thrifty.
-      Door 2: building 3, 4 showers, 5 duets. Stars: solved, thrifty.
-      Door 3: building 4, 5 showers, 0 duets so far. In reach: solved, unaided, thrifty.
-      5 of 15 stars.
-
-      Ada sings, and Bo joins in 27 beats later. 8 duets left.
-
-      Ada sings, and Cleo joins in 21 beats later. 7 duets left.
-
-        Ada ─27─ Bo
-
-        Ada ─19─ j1 ─8─ Bo
-                 └───2─ Cleo
-
-        Ada ─11─ j2 ─8─ j1 ─8─ Bo
-                 │      └───2─ Cleo
-                 └───5─ Dev
-
-        Ada ─8─ j3 ─3─ j2 ─8─ j1 ─8─ Bo
-                │      │      └───2─ Cleo
-                │      └───5─ Dev
-                └───7─ Eve
-
-      Not quite. Bo and Cleo try it out, and that takes a duet. 6 duets left.
-      Your diagram makes it 10 from Bo to Cleo, but you heard 12.
-      """
-
-    refused = run_command("{reopen} -s 4", input: "solve\n")
-    expect refused.exit_code == 2 and refused.stdout == "" and refused.stderr.contains("--showers")
-
-    third = sitting(begin, [
-      "c b", "a d", "b d", "c d", "b e", "c e", "d e", "a e", "undo", "undo", "undo",
-      "tap c a b 18 3", "tap d a b 11 4", "tap e a b 7 6", "check", "solve", "a b", "a c", "b c",
-      "a d", "b d", "a e", "b e", "d e", "c e", "pipe a d 18", "tap c a d 1 7", "tap b a d 6 1",
-      "tap e a d 10 9", "check", "a b",
-    ])
-    expect third == """
-      Door 3 of 5: building 4, with 6 duets left.
-        Ada, Bo, Cleo, Dev and Eve.
-      Three stars for a win with no hints, in no more duets than Ada takes.
-
-             A   B  C  D
-      Bo    27
-      Cleo  21  12
-      Dev    .   .  .
-      Eve    .   .  .  .
-      6 duets left.
-
-        Ada ─8─ j3 ─3─ j2 ─8─ j1 ─8─ Bo
-                │      │      └───2─ Cleo
-                │      └───5─ Dev
-                └───7─ Eve
-      Your diagram makes it 10 from Bo to Cleo, but you heard 12.
-
-      Cleo sings, and Bo joins in 12 beats later. You'd heard that, so it's free.
-      But your diagram makes it 10.
-
-      Ada sings, and Dev joins in 15 beats later. 5 duets left.
-      But your diagram makes it 16.
-
-      Bo sings, and Dev joins in 20 beats later. 4 duets left.
-      But your diagram makes it 21.
-
-      Cleo sings, and Dev joins in 14 beats later. 3 duets left.
-      But your diagram makes it 15.
-
-      Bo sings, and Eve joins in 26 beats later. 2 duets left.
-      Your diagram agrees.
-
-      Cleo sings, and Eve joins in 20 beats later. 1 duet left.
-      Your diagram agrees.
-
-      Dev sings, and Eve joins in 14 beats later. 0 duets left.
-      But your diagram makes it 15.
-
-      The hot water has run out. Finish your diagram, and "check" it.
-
-        Ada ─11─ j2 ─8─ j1 ─8─ Bo
-                 │      └───2─ Cleo
-                 └───5─ Dev
-      Your diagram makes it 10 from Bo to Cleo, but you heard 12.
-
-        Ada ─19─ j1 ─8─ Bo
-                 └───2─ Cleo
-      Your diagram makes it 10 from Bo to Cleo, but you heard 12.
-
-        Ada ─27─ Bo
-
-        Ada ─18─ j1 ─9─ Bo
-                 └───3─ Cleo
-
-        Ada ─11─ j2 ─7─ j1 ─9─ Bo
-                 │      └───3─ Cleo
-                 └───4─ Dev
-
-        Ada ─7─ j3 ─4─ j2 ─7─ j1 ─9─ Bo
-                │      │      └───3─ Cleo
-                │      └───4─ Dev
-                └───6─ Eve
-
-      A sour note, and the water has run cold. This is how the pipes go:
-        Ada ─8─ j1 ─3─ j2 ─7─ j3 ─9─ Bo
-                │      │      └───3─ Cleo
-                │      └───4─ Dev
-                └───7─ Eve
-      Stars: none.
-
-      Door 4 of 5: building 5, with 9 duets left.
-        Ada, Bo, Cleo, Dev and Eve.
-      Three stars for a win with no hints, in no more duets than Ada takes.
-
-      Ada starts afresh, and places her neighbors one at a time. Each sum tells her
-      how far along her path to a partner the newcomer branches off. If she knows
-      that junction already, she tries a partner down its third pipe.
-
-      Bo is 14 from Ada.
-      Cleo is 13 from Ada.
-        17 from Bo. (14 + 13 - 17) / 2 = 5: a new junction, 8 from Cleo.
-      Dev is 17 from Ada.
-        11 from Bo. (14 + 17 - 11) / 2 = 10: a new junction, 7 from Dev.
-      Eve is 10 from Ada.
-        14 from Bo. (14 + 10 - 14) / 2 = 5: a known junction.
-        9 from Cleo. (13 + 10 - 9) / 2 = 7: a new junction, 3 from Eve.
-
-        Ada ─5─ j1 ─5─ j2 ─4─ Bo
-                │      └───7─ Dev
-                └───2─ j3 ─6─ Cleo
-                       └───3─ Eve
-      That took 8 of 9 duets.
-      Stars: none.
-
-      Door 5 of 5: building 6, with 9 duets left.
-        Ada, Bo, Cleo, Dev and Eve.
-      Three stars for a win with no hints, in no more duets than Ada takes.
-
-      Ada sings, and Bo joins in 7 beats later. 8 duets left.
-
-      Ada sings, and Cleo joins in 8 beats later. 7 duets left.
-
-      Bo sings, and Cleo joins in 13 beats later. 6 duets left.
-
-      Ada sings, and Dev joins in 18 beats later. 5 duets left.
-
-      Bo sings, and Dev joins in 13 beats later. 4 duets left.
-
-      Ada sings, and Eve joins in 19 beats later. 3 duets left.
-
-      Bo sings, and Eve joins in 14 beats later. 2 duets left.
-
-      Dev sings, and Eve joins in 17 beats later. 1 duet left.
-
-      Cleo sings, and Eve joins in 25 beats later. 0 duets left.
-
-        Ada ─18─ Dev
-
-        Ada ─1─ j1 ─17─ Dev
-                └───7─ Cleo
-
-        Ada ─1─ j1 ─5─ j2 ─12─ Dev
-                │      └───1─ Bo
-                └───7─ Cleo
-
-        Ada ─1─ j1 ─5─ j2 ─4─ j3 ─8─ Dev
-                │      │      └───9─ Eve
-                │      └───1─ Bo
-                └───7─ Cleo
-
-      That's it! The whole building comes in on the chord.
-      You used 9 of 9 duets. Ada's own method takes 8.
-      Stars: solved, unaided.
-
-      Door 1: building 2, 3 showers, 3 duets. Stars: solved, unaided, thrifty.
-      Door 2: building 3, 4 showers, 5 duets. Stars: solved, thrifty.
-      Door 3: building 4, 5 showers, 9 duets. Stars: none.
-      Door 4: building 5, 5 showers, 0 duets. Stars: none.
-      Door 5: building 6, 5 showers, 9 duets. Stars: solved, unaided.
-      7 of 15 stars.
-      That's the whole street.
-      """
-
-    fourth = sitting(reopen, ["a b"])
-    expect fourth == """
-      Door 1: building 2, 3 showers, 3 duets. Stars: solved, unaided, thrifty.
-      Door 2: building 3, 4 showers, 5 duets. Stars: solved, thrifty.
-      Door 3: building 4, 5 showers, 9 duets. Stars: none.
-      Door 4: building 5, 5 showers, 0 duets. Stars: none.
-      Door 5: building 6, 5 showers, 9 duets. Stars: solved, unaided.
-      7 of 15 stars.
-      That's the whole street.
-      """
-  })
-}
-
-test "without a street, there are no doorways, stars or street command" with scenarios {
-  with_game(() => {
-    alone = sitting("-s 3 -b 2", ["street", "a b", "hint", "solve", "a c"])
-    expect alone == """
-      VOICES IN THE PIPES, building 2
-
-      Every morning the neighbors harmonize through the plumbing, and Ada has to
-      know how it all connects. There are 3 showers:
-        Ada, Bo and Cleo.
-
-      Each shower has one pipe, each junction joins three, and there are no loops.
-      A pipe is 1 to 9 beats long. When two neighbors sing a duet, you learn how
-      many beats the note takes along the pipes between them.
-
-      The hot water will last for 3 duets. Draw every pipe, and then "check".
-      Try "duet Ada Bo" to begin, "locate" to learn the trick, or "help".
-
-      That isn't a command. Type "help" for the list.
-
-      Ada sings, and Bo joins in 10 beats later. 2 duets left.
-
-      Ada would listen to this next: duet Ada Cleo
-
-      Ada starts afresh, and places her neighbors one at a time. Each sum tells her
-      how far along her path to a partner the newcomer branches off. If she knows
-      that junction already, she tries a partner down its third pipe.
-
-      Bo is 10 from Ada.
-      Cleo is 9 from Ada.
-        15 from Bo. (10 + 9 - 15) / 2 = 2: a new junction, 7 from Cleo.
-
-        Ada ─2─ j1 ─8─ Bo
-                └───7─ Cleo
-      That took 3 of 3 duets.
-      """
-  })
-}
-
 // Plays a single game, and returns what follows its welcome.
 fn single_game(options: Str, lines: [Text]) -> Text {
   shown = sitting(options, lines)

@@ -1,7 +1,7 @@
-// What a game says to slips, `locate`, `help` and `solve`.
+// What a single game says, apart from drawing and hints.
 import server/scenarios
 import ../main { with_game }
-import ./transcript { expect_transcript, game_help, how_to_locate, welcome }
+import ./transcript { expect_transcript, game_help, how_ada_solves, how_to_locate, welcome }
 
 test "slips are free, and locate uses a delay that follows from the notes" with scenarios {
   with_game(() => {
@@ -81,6 +81,41 @@ test "slips are free, and locate uses a delay that follows from the notes" with 
 
         > ?
         {game_help}
+        """,
+    )
+  })
+}
+
+test "without a street, there are no doorways, stars or street command" with scenarios {
+  with_game(() => {
+    expect_transcript(
+      "-s 3 -b 2",
+      """
+        {welcome(building: 2, showers: 3, duets: 3)}
+
+        # Only a street has this command.
+        > street
+        That isn't a command. Type "help" for the list.
+
+        > a b
+        Ada sings, and Bo joins in 10 beats later. 2 duets left.
+
+        > hint
+        Ada would listen to this next: duet Ada Cleo
+
+        # No stars or doorway follow, and nothing more is read.
+        > solve
+        {how_ada_solves}
+
+        Bo is 10 from Ada.
+        Cleo is 9 from Ada.
+          15 from Bo. (10 + 9 - 15) / 2 = 2: a new junction, 7 from Cleo.
+
+          Ada ─2─ j1 ─8─ Bo
+                  └───7─ Cleo
+        That took 3 of 3 duets.
+
+        > a c
         """,
     )
   })
