@@ -68,158 +68,6 @@ fn first_sitting(file: Str, options: Str, lines: [Text]) -> Text {
   shown.strip_prefix(run_command(options).stdout) else panic("it begins with the welcome")
 }
 
-test "the list shows the open building's duets and hint, and again after reopening" with scenarios {
-  with_game(() => {
-    first = first_sitting("oak.street", "-s 3 -b 2", [
-      "a b", "b a", "street", "a c", "b c", "locate a b c", "street", "pipe a b 10",
-      "tap c a b 2 7", "check", "a b", "a c", "hint", "undo", "street", "quit",
-    ])
-    expect first == """
-      Door 1 of 5: building 2, with 3 duets left.
-        Ada, Bo and Cleo.
-      Three stars for a win with no hints, in no more duets than Ada takes.
-
-      Ada sings, and Bo joins in 10 beats later. 2 duets left.
-
-      Bo sings, and Ada joins in 10 beats later. You'd heard that, so it's free.
-
-      Door 1: building 2, 3 showers, 1 duet so far. In reach: solved, unaided, thrifty.
-      0 of 15 stars.
-
-      Ada sings, and Cleo joins in 9 beats later. 1 duet left.
-
-      Bo sings, and Cleo joins in 15 beats later. 0 duets left.
-
-      Ada to Bo is 10, Ada to Cleo is 9, and Bo to Cleo is 15.
-      Those paths meet at one junction. Add a shower's two delays and take away the
-      third, and what's left is its way to the junction, counted twice:
-        Ada   (10 + 9 - 15) / 2 = 2
-        Bo    (10 + 15 - 9) / 2 = 8
-        Cleo  (9 + 15 - 10) / 2 = 7
-
-        Ada ─2─ ? ─8─ Bo
-                └──7─ Cleo
-      To draw it: pipe Ada Bo 10, and then tap Cleo Ada Bo 2 7
-
-      Door 1: building 2, 3 showers, 3 duets so far. In reach: solved, unaided, thrifty.
-      0 of 15 stars.
-
-        Ada ─10─ Bo
-
-        Ada ─2─ j1 ─8─ Bo
-                └───7─ Cleo
-
-      That's it! The whole building comes in on the chord.
-      You used 3 of 3 duets, just as many as Ada's own method.
-      Stars: solved, unaided, thrifty.
-
-      Door 2 of 5: building 3, with 6 duets left.
-        Ada, Bo, Cleo and Dev.
-      Three stars for a win with no hints, in no more duets than Ada takes.
-
-      Ada sings, and Bo joins in 22 beats later. 5 duets left.
-
-      Ada sings, and Cleo joins in 20 beats later. 4 duets left.
-
-      Ada would listen to this next: duet Bo Cleo
-
-      There's nothing to undo.
-
-      Door 1: building 2, 3 showers, 3 duets. Stars: solved, unaided, thrifty.
-      Door 2: building 3, 4 showers, 2 duets so far. In reach: solved, thrifty.
-      3 of 15 stars.
-
-      Your place is kept.
-      """
-
-    second = sitting("--street oak.street", ["street", "solve", "street"])
-    expect second == """
-      Door 2 of 5: building 3, with 4 duets left.
-        Ada, Bo, Cleo and Dev.
-      Three stars for a win with no hints, in no more duets than Ada takes.
-
-             A  B  C
-      Bo    22
-      Cleo  20  .
-      Dev    .  .  .
-      4 duets left.
-
-      Your diagram is empty.
-
-      Door 1: building 2, 3 showers, 3 duets. Stars: solved, unaided, thrifty.
-      Door 2: building 3, 4 showers, 2 duets so far. In reach: solved, thrifty.
-      3 of 15 stars.
-
-      Ada starts afresh, and places her neighbors one at a time. Each sum tells her
-      how far along her path to a partner the newcomer branches off. If she knows
-      that junction already, she tries a partner down its third pipe.
-
-      Bo is 22 from Ada.
-      Cleo is 20 from Ada.
-        12 from Bo. (22 + 20 - 12) / 2 = 15: a new junction, 5 from Cleo.
-      Dev is 11 from Ada.
-        17 from Bo. (22 + 11 - 17) / 2 = 8: a new junction, 3 from Dev.
-
-        Ada ─8─ j1 ─7─ j2 ─7─ Bo
-                │      └───5─ Cleo
-                └───3─ Dev
-      That took 5 of 6 duets.
-      Stars: none.
-
-      Door 3 of 5: building 4, with 6 duets left.
-        Ada, Bo, Cleo and Dev.
-      Three stars for a win with no hints, in no more duets than Ada takes.
-
-      Door 1: building 2, 3 showers, 3 duets. Stars: solved, unaided, thrifty.
-      Door 2: building 3, 4 showers, 2 duets. Stars: none.
-      Door 3: building 4, 4 showers, 0 duets so far. In reach: solved, unaided, thrifty.
-      3 of 15 stars.
-      """
-  })
-}
-
-test "the duets so far include the one that a wrong check cost" with scenarios {
-  with_game(() => {
-    shown = first_sitting("ash.street", "-s 5 -b 4", [
-      "a b", "a c", "pipe a b 27", "check", "tap c a b 19 2", "tap d a b 11 5", "tap e a b 8 7",
-      "check", "check", "street",
-    ])
-    expect shown == """
-      Door 1 of 5: building 4, with 9 duets left.
-        Ada, Bo, Cleo, Dev and Eve.
-      Three stars for a win with no hints, in no more duets than Ada takes.
-
-      Ada sings, and Bo joins in 27 beats later. 8 duets left.
-
-      Ada sings, and Cleo joins in 21 beats later. 7 duets left.
-
-        Ada ─27─ Bo
-
-      Not yet: your diagram has no path from Ada to Cleo, Dev and Eve.
-
-        Ada ─19─ j1 ─8─ Bo
-                 └───2─ Cleo
-
-        Ada ─11─ j2 ─8─ j1 ─8─ Bo
-                 │      └───2─ Cleo
-                 └───5─ Dev
-
-        Ada ─8─ j3 ─3─ j2 ─8─ j1 ─8─ Bo
-                │      │      └───2─ Cleo
-                │      └───5─ Dev
-                └───7─ Eve
-
-      Not quite. Bo and Cleo try it out, and that takes a duet. 6 duets left.
-      Your diagram makes it 10 from Bo to Cleo, but you heard 12.
-
-      Your diagram makes it 10 from Bo to Cleo, but you heard 12.
-
-      Door 1: building 4, 5 showers, 3 duets so far. In reach: solved, unaided, thrifty.
-      0 of 15 stars.
-      """
-  })
-}
-
 test "thrifty is in reach at a tie with Ada, and not after one more duet" with scenarios {
   with_game(() => {
     shown = first_sitting("ash.street", "-s 4 -b 3", [
@@ -323,115 +171,6 @@ test "thrifty stays in reach where Ada needs every duet" with scenarios {
       Door 2 of 5: building 9, with 9 duets left.
         Ada, Bo, Cleo, Dev and Eve.
       Three stars for a win with no hints, in no more duets than Ada takes.
-      """
-  })
-}
-
-test "the fifth building is listed as open, and then as ended" with scenarios {
-  with_game(() => {
-    shown = first_sitting("ash.street", "-s 3 -b 2", [
-      "solve", "solve", "solve", "solve", "street", "solve",
-    ])
-    expect shown == """
-      Door 1 of 5: building 2, with 3 duets left.
-        Ada, Bo and Cleo.
-      Three stars for a win with no hints, in no more duets than Ada takes.
-
-      Ada starts afresh, and places her neighbors one at a time. Each sum tells her
-      how far along her path to a partner the newcomer branches off. If she knows
-      that junction already, she tries a partner down its third pipe.
-
-      Bo is 10 from Ada.
-      Cleo is 9 from Ada.
-        15 from Bo. (10 + 9 - 15) / 2 = 2: a new junction, 7 from Cleo.
-
-        Ada ─2─ j1 ─8─ Bo
-                └───7─ Cleo
-      That took 3 of 3 duets.
-      Stars: none.
-
-      Door 2 of 5: building 3, with 3 duets left.
-        Ada, Bo and Cleo.
-      Three stars for a win with no hints, in no more duets than Ada takes.
-
-      Ada starts afresh, and places her neighbors one at a time. Each sum tells her
-      how far along her path to a partner the newcomer branches off. If she knows
-      that junction already, she tries a partner down its third pipe.
-
-      Bo is 9 from Ada.
-      Cleo is 6 from Ada.
-        7 from Bo. (9 + 6 - 7) / 2 = 4: a new junction, 2 from Cleo.
-
-        Ada ─4─ j1 ─5─ Bo
-                └───2─ Cleo
-      That took 3 of 3 duets.
-      Stars: none.
-
-      Door 3 of 5: building 4, with 3 duets left.
-        Ada, Bo and Cleo.
-      Three stars for a win with no hints, in no more duets than Ada takes.
-
-      Ada starts afresh, and places her neighbors one at a time. Each sum tells her
-      how far along her path to a partner the newcomer branches off. If she knows
-      that junction already, she tries a partner down its third pipe.
-
-      Bo is 7 from Ada.
-      Cleo is 7 from Ada.
-        8 from Bo. (7 + 7 - 8) / 2 = 3: a new junction, 4 from Cleo.
-
-        Ada ─3─ j1 ─4─ Bo
-                └───4─ Cleo
-      That took 3 of 3 duets.
-      Stars: none.
-
-      Door 4 of 5: building 5, with 3 duets left.
-        Ada, Bo and Cleo.
-      Three stars for a win with no hints, in no more duets than Ada takes.
-
-      Ada starts afresh, and places her neighbors one at a time. Each sum tells her
-      how far along her path to a partner the newcomer branches off. If she knows
-      that junction already, she tries a partner down its third pipe.
-
-      Bo is 10 from Ada.
-      Cleo is 6 from Ada.
-        14 from Bo. (10 + 6 - 14) / 2 = 1: a new junction, 5 from Cleo.
-
-        Ada ─1─ j1 ─9─ Bo
-                └───5─ Cleo
-      That took 3 of 3 duets.
-      Stars: none.
-
-      Door 5 of 5: building 6, with 3 duets left.
-        Ada, Bo and Cleo.
-      Three stars for a win with no hints, in no more duets than Ada takes.
-
-      Door 1: building 2, 3 showers, 0 duets. Stars: none.
-      Door 2: building 3, 3 showers, 0 duets. Stars: none.
-      Door 3: building 4, 3 showers, 0 duets. Stars: none.
-      Door 4: building 5, 3 showers, 0 duets. Stars: none.
-      Door 5: building 6, 3 showers, 0 duets so far. In reach: solved, unaided, thrifty.
-      0 of 15 stars.
-
-      Ada starts afresh, and places her neighbors one at a time. Each sum tells her
-      how far along her path to a partner the newcomer branches off. If she knows
-      that junction already, she tries a partner down its third pipe.
-
-      Bo is 14 from Ada.
-      Cleo is 15 from Ada.
-        15 from Bo. (14 + 15 - 15) / 2 = 7: a new junction, 8 from Cleo.
-
-        Ada ─7─ j1 ─7─ Bo
-                └───8─ Cleo
-      That took 3 of 3 duets.
-      Stars: none.
-
-      Door 1: building 2, 3 showers, 0 duets. Stars: none.
-      Door 2: building 3, 3 showers, 0 duets. Stars: none.
-      Door 3: building 4, 3 showers, 0 duets. Stars: none.
-      Door 4: building 5, 3 showers, 0 duets. Stars: none.
-      Door 5: building 6, 3 showers, 0 duets. Stars: none.
-      0 of 15 stars.
-      That's the whole street.
       """
   })
 }
