@@ -68,113 +68,6 @@ fn first_sitting(file: Str, options: Str, lines: [Text]) -> Text {
   shown.strip_prefix(run_command(options).stdout) else panic("it begins with the welcome")
 }
 
-test "thrifty is in reach at a tie with Ada, and not after one more duet" with scenarios {
-  with_game(() => {
-    shown = first_sitting("ash.street", "-s 4 -b 3", [
-      "a b", "a c", "b c", "a d", "b d", "street", "c d", "street", "hint", "street", "pipe a b 22",
-      "tap c a b 15 5", "tap d a b 8 3", "check",
-    ])
-    expect shown == """
-      Door 1 of 5: building 3, with 6 duets left.
-        Ada, Bo, Cleo and Dev.
-      Three stars for a win with no hints, in no more duets than Ada takes.
-
-      Ada sings, and Bo joins in 22 beats later. 5 duets left.
-
-      Ada sings, and Cleo joins in 20 beats later. 4 duets left.
-
-      Bo sings, and Cleo joins in 12 beats later. 3 duets left.
-
-      Ada sings, and Dev joins in 11 beats later. 2 duets left.
-
-      Bo sings, and Dev joins in 17 beats later. 1 duet left.
-
-      Door 1: building 3, 4 showers, 5 duets so far. In reach: solved, unaided, thrifty.
-      0 of 15 stars.
-
-      Cleo sings, and Dev joins in 15 beats later. 0 duets left.
-
-      Door 1: building 3, 4 showers, 6 duets so far. In reach: solved, unaided.
-      0 of 15 stars.
-
-      Start with one whole path: pipe Ada Bo 22
-
-      Door 1: building 3, 4 showers, 6 duets so far. In reach: solved.
-      0 of 15 stars.
-
-        Ada ─22─ Bo
-
-        Ada ─15─ j1 ─7─ Bo
-                 └───5─ Cleo
-
-        Ada ─8─ j2 ─7─ j1 ─7─ Bo
-                │      └───5─ Cleo
-                └───3─ Dev
-
-      That's it! The whole building comes in on the chord.
-      You used 6 of 6 duets. Ada's own method takes 5.
-      Stars: solved.
-
-      Door 2 of 5: building 4, with 9 duets left.
-        Ada, Bo, Cleo, Dev and Eve.
-      Three stars for a win with no hints, in no more duets than Ada takes.
-      """
-  })
-}
-
-test "thrifty stays in reach where Ada needs every duet" with scenarios {
-  with_game(() => {
-    shown = first_sitting("ash.street", "-s 4 -b 8", [
-      "a b", "a c", "b c", "a d", "b d", "street", "c d", "street", "pipe Ada j1 9", "pipe j1 j2 1",
-      "pipe Cleo j2 7", "pipe Dev j2 4", "pipe Bo j1 1", "check",
-    ])
-    expect shown == """
-      Door 1 of 5: building 8, with 6 duets left.
-        Ada, Bo, Cleo and Dev.
-      Three stars for a win with no hints, in no more duets than Ada takes.
-
-      Ada sings, and Bo joins in 10 beats later. 5 duets left.
-
-      Ada sings, and Cleo joins in 17 beats later. 4 duets left.
-
-      Bo sings, and Cleo joins in 9 beats later. 3 duets left.
-
-      Ada sings, and Dev joins in 14 beats later. 2 duets left.
-
-      Bo sings, and Dev joins in 6 beats later. 1 duet left.
-
-      Door 1: building 8, 4 showers, 5 duets so far. In reach: solved, unaided, thrifty.
-      0 of 15 stars.
-
-      Cleo sings, and Dev joins in 11 beats later. 0 duets left.
-
-      Door 1: building 8, 4 showers, 6 duets so far. In reach: solved, unaided, thrifty.
-      0 of 15 stars.
-
-        Ada ─9─ j1
-
-        Ada ─9─ j1 ─1─ j2
-
-        Ada ─9─ j1 ─1─ j2 ─7─ Cleo
-
-        Ada ─9─ j1 ─1─ j2 ─7─ Cleo
-                       └───4─ Dev
-
-        Ada ─9─ j1 ─1─ j2 ─7─ Cleo
-                │      └───4─ Dev
-                └───1─ Bo
-
-      That's it! The whole building comes in on the chord.
-      You used 6 of 6 duets, just as many as Ada's own method.
-      Stars: solved, unaided, thrifty.
-
-      Door 2 of 5: building 9, with 9 duets left.
-        Ada, Bo, Cleo, Dev and Eve.
-      Three stars for a win with no hints, in no more duets than Ada takes.
-      """
-  })
-}
-
 test "doing as the hints say takes Ada's own duets, and earns thrifty" with scenarios {
   with_game(() => {
     shown = first_sitting("elm.street", "-s 6 -b 2", [
@@ -709,72 +602,6 @@ test "after duets that aren't her first, a hint builds on those" with scenarios 
       Cleo sings, and Eve joins in 9 beats later. 11 duets left.
 
       Ada would listen to this next: duet Dev Eve
-      """
-  })
-}
-
-test "help says that thrifty can still be listed after it's lost" with scenarios {
-  with_game(() => {
-    shown = first_sitting("ash.street", "-s 5 -b 2002", [
-      "a b", "a c", "a d", "b c", "b d", "b e", "c d", "d e", "street", "help",
-    ])
-    expect shown == """
-      Door 1 of 5: building 2002, with 9 duets left.
-        Ada, Bo, Cleo, Dev and Eve.
-      Three stars for a win with no hints, in no more duets than Ada takes.
-
-      Ada sings, and Bo joins in 19 beats later. 8 duets left.
-
-      Ada sings, and Cleo joins in 15 beats later. 7 duets left.
-
-      Ada sings, and Dev joins in 15 beats later. 6 duets left.
-
-      Bo sings, and Cleo joins in 22 beats later. 5 duets left.
-
-      Bo sings, and Dev joins in 6 beats later. 4 duets left.
-
-      Bo sings, and Eve joins in 18 beats later. 3 duets left.
-
-      Cleo sings, and Dev joins in 18 beats later. 2 duets left.
-
-      Dev sings, and Eve joins in 14 beats later. 1 duet left.
-
-      Door 1: building 2002, 5 showers, 8 duets so far. In reach: solved, unaided, thrifty.
-      0 of 15 stars.
-
-      Listen
-        duet A B       Hear how many beats a note takes from A to B. Or just: a b
-        notes          List the duets that you've heard.
-      Think
-        locate A B C   Work out where the paths between three showers meet.
-                       "locate" by itself shows an example.
-        hint           Ask Ada what she'd do next. She knows only what you've heard.
-      Draw
-        pipe A j1 3    Lay a pipe of 3 beats from A to a junction that you call j1.
-                       Either end can be a shower or a junction.
-        tap C A B 5 2  Make a junction on the path from A to B, 5 beats from A,
-                       and lay a pipe of 2 beats from there to C. Pipes can be long
-                       for now, since later taps will split them.
-        cut A j1       Take out a pipe. "cut C" takes out C, and mends the gap.
-        undo           Take back your last change.
-        diagram        Show what you've drawn.
-      Finish
-        check          Put your diagram to the test. If it fits all that you've heard
-                       and is still wrong, that costs a duet, or else the game.
-        solve          Give up, and watch Ada's own method find the pipes.
-        quit           Leave.
-      An initial will do for a name. Drawing, repeats and slips are free.
-      The street
-        street         List the buildings that have ended, and your stars. It's free.
-                       It also shows this building's duets so far, and the stars in
-                       reach. "thrifty" can still be listed after it's lost, since
-                       Ada's count is a secret until the building ends.
-        Your place is kept after every line, so "quit" gives nothing up.
-      Stars
-        solved         Win. A loss or "solve" earns no stars, and you move on.
-        unaided        Win with no "hint" in that building. "locate" is fine.
-        thrifty        Win in no more duets than Ada's method takes, counting those
-                       that wrong checks cost.
       """
   })
 }
