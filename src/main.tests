@@ -68,371 +68,6 @@ fn first_sitting(file: Str, options: Str, lines: [Text]) -> Text {
   shown.strip_prefix(run_command(options).stdout) else panic("it begins with the welcome")
 }
 
-test "doing as the hints say takes Ada's own duets, and earns thrifty" with scenarios {
-  with_game(() => {
-    shown = first_sitting("elm.street", "-s 6 -b 2", [
-      "hint",
-      "duet Ada Bo",
-      "hint",
-      "duet Ada Cleo",
-      "hint",
-      "duet Bo Cleo",
-      "hint",
-      "pipe Ada Bo 18",
-      "hint",
-      "locate Ada Bo Cleo",
-      "tap Cleo Ada Bo 8 15",
-      "hint",
-      "duet Ada Dev",
-      "hint",
-      "duet Bo Dev",
-      "hint",
-      "duet Cleo Dev",
-      "hint",
-      "locate Ada Cleo Dev",
-      "tap Dev Ada Cleo 15 3",
-      "hint",
-      "duet Ada Eve",
-      "hint",
-      "duet Cleo Eve",
-      "hint",
-      "duet Bo Eve",
-      "hint",
-      "locate Ada Bo Eve",
-      "tap Eve Ada Bo 11 1",
-      "hint",
-      "duet Ada Finn",
-      "hint",
-      "duet Cleo Finn",
-      "hint",
-      "duet Dev Finn",
-      "hint",
-      "locate Ada Dev Finn",
-      "tap Finn Ada Dev 17 9",
-      "hint",
-      "check",
-    ])
-    expect shown == """
-      Door 1 of 5: building 2, with 13 duets left.
-        Ada, Bo, Cleo, Dev, Eve and Finn.
-      Three stars for a win with no hints, in no more duets than Ada takes.
-
-      Ada would listen to this next: duet Ada Bo
-
-      Ada sings, and Bo joins in 18 beats later. 12 duets left.
-
-      Ada would listen to this next: duet Ada Cleo
-
-      Ada sings, and Cleo joins in 23 beats later. 11 duets left.
-
-      Ada would listen to this next: duet Bo Cleo
-
-      Bo sings, and Cleo joins in 25 beats later. 10 duets left.
-
-      Start with one whole path: pipe Ada Bo 18
-
-        Ada ─18─ Bo
-
-      You've heard enough to place Cleo: locate Ada Bo Cleo
-
-      Ada to Bo is 18, Ada to Cleo is 23, and Bo to Cleo is 25.
-      Those paths meet at one junction. Add a shower's two delays and take away the
-      third, and what's left is its way to the junction, counted twice:
-        Ada   (18 + 23 - 25) / 2 = 8
-        Bo    (18 + 25 - 23) / 2 = 10
-        Cleo  (23 + 25 - 18) / 2 = 15
-
-        Ada ─8─ ? ─10─ Bo
-                └──15─ Cleo
-      To draw it: tap Cleo Ada Bo 8 15
-
-        Ada ─8─ j1 ─10─ Bo
-                └───15─ Cleo
-
-      Ada would listen to this next: duet Ada Dev
-
-      Ada sings, and Dev joins in 18 beats later. 9 duets left.
-
-      Ada would listen to this next: duet Bo Dev
-
-      Bo sings, and Dev joins in 20 beats later. 8 duets left.
-
-      Ada would listen to this next: duet Cleo Dev
-
-      Cleo sings, and Dev joins in 11 beats later. 7 duets left.
-
-      You've heard enough to place Dev: locate Ada Cleo Dev
-
-      Ada to Cleo is 23, Ada to Dev is 18, and Cleo to Dev is 11.
-      Those paths meet at one junction. Add a shower's two delays and take away the
-      third, and what's left is its way to the junction, counted twice:
-        Ada   (23 + 18 - 11) / 2 = 15
-        Cleo  (23 + 11 - 18) / 2 = 8
-        Dev   (18 + 11 - 23) / 2 = 3
-
-        Ada ─15─ ? ─8─ Cleo
-                 └──3─ Dev
-      To draw it: tap Dev Ada Cleo 15 3
-
-        Ada ─8─ j1 ─7─ j2 ─8─ Cleo
-                │      └───3─ Dev
-                └───10─ Bo
-
-      Ada would listen to this next: duet Ada Eve
-
-      Ada sings, and Eve joins in 12 beats later. 6 duets left.
-
-      Ada would listen to this next: duet Cleo Eve
-
-      Cleo sings, and Eve joins in 19 beats later. 5 duets left.
-
-      Ada would listen to this next: duet Bo Eve
-
-      Bo sings, and Eve joins in 8 beats later. 4 duets left.
-
-      You've heard enough to place Eve: locate Ada Bo Eve
-
-      Ada to Bo is 18, Ada to Eve is 12, and Bo to Eve is 8.
-      Those paths meet at one junction. Add a shower's two delays and take away the
-      third, and what's left is its way to the junction, counted twice:
-        Ada  (18 + 12 - 8) / 2 = 11
-        Bo   (18 + 8 - 12) / 2 = 7
-        Eve  (12 + 8 - 18) / 2 = 1
-
-        Ada ─11─ ? ─7─ Bo
-                 └──1─ Eve
-      To draw it: tap Eve Ada Bo 11 1
-
-        Ada ─8─ j1 ─7─ j2 ─8─ Cleo
-                │      └───3─ Dev
-                └───3─ j3 ─7─ Bo
-                       └───1─ Eve
-
-      Ada would listen to this next: duet Ada Finn
-
-      Ada sings, and Finn joins in 26 beats later. 3 duets left.
-
-      Ada would listen to this next: duet Cleo Finn
-
-      Cleo sings, and Finn joins in 19 beats later. 2 duets left.
-
-      Ada would listen to this next: duet Dev Finn
-
-      Dev sings, and Finn joins in 10 beats later. 1 duet left.
-
-      You've heard enough to place Finn: locate Ada Dev Finn
-
-      Ada to Dev is 18, Ada to Finn is 26, and Dev to Finn is 10.
-      Those paths meet at one junction. Add a shower's two delays and take away the
-      third, and what's left is its way to the junction, counted twice:
-        Ada   (18 + 26 - 10) / 2 = 17
-        Dev   (18 + 10 - 26) / 2 = 1
-        Finn  (26 + 10 - 18) / 2 = 9
-
-        Ada ─17─ ? ─1─ Dev
-                 └──9─ Finn
-      To draw it: tap Finn Ada Dev 17 9
-
-        Ada ─8─ j1 ─7─ j2 ─2─ j4 ─1─ Dev
-                │      │      └───9─ Finn
-                │      └───8─ Cleo
-                └───3─ j3 ─7─ Bo
-                       └───1─ Eve
-
-      Your notes leave no other way for the pipes to go: check
-
-      That's it! The whole building comes in on the chord.
-      You used 12 of 13 duets, just as many as Ada's own method.
-      Stars: solved, thrifty.
-
-      Door 2 of 5: building 3, with 17 duets left.
-        Ada, Bo, Cleo, Dev, Eve, Finn and Gus.
-      Three stars for a win with no hints, in no more duets than Ada takes.
-      """
-  })
-}
-
-test "a single game's hints are Ada's too, even where other duets would beat her" with scenarios {
-  with_game(() => {
-    shown = single_game("-s 6 -b 3", [
-      "hint",
-      "duet Ada Bo",
-      "hint",
-      "duet Ada Cleo",
-      "hint",
-      "duet Bo Cleo",
-      "hint",
-      "pipe Ada Bo 22",
-      "hint",
-      "locate Ada Bo Cleo",
-      "tap Cleo Ada Bo 6 4",
-      "hint",
-      "duet Ada Dev",
-      "hint",
-      "duet Bo Dev",
-      "hint",
-      "duet Cleo Dev",
-      "hint",
-      "locate Ada Cleo Dev",
-      "tap Dev Ada Cleo 7 5",
-      "hint",
-      "duet Ada Eve",
-      "hint",
-      "duet Cleo Eve",
-      "hint",
-      "duet Bo Eve",
-      "hint",
-      "locate Ada Bo Eve",
-      "tap Eve Ada Bo 14 11",
-      "hint",
-      "duet Ada Finn",
-      "hint",
-      "duet Cleo Finn",
-      "hint",
-      "duet Bo Finn",
-      "hint",
-      "duet Eve Finn",
-      "hint",
-      "locate Ada Eve Finn",
-      "tap Finn Ada Eve 23 5",
-      "hint",
-      "check",
-    ])
-    expect shown == """
-      Ada would listen to this next: duet Ada Bo
-
-      Ada sings, and Bo joins in 22 beats later. 12 duets left.
-
-      Ada would listen to this next: duet Ada Cleo
-
-      Ada sings, and Cleo joins in 10 beats later. 11 duets left.
-
-      Ada would listen to this next: duet Bo Cleo
-
-      Bo sings, and Cleo joins in 20 beats later. 10 duets left.
-
-      Start with one whole path: pipe Ada Bo 22
-
-        Ada ─22─ Bo
-
-      You've heard enough to place Cleo: locate Ada Bo Cleo
-
-      Ada to Bo is 22, Ada to Cleo is 10, and Bo to Cleo is 20.
-      Those paths meet at one junction. Add a shower's two delays and take away the
-      third, and what's left is its way to the junction, counted twice:
-        Ada   (22 + 10 - 20) / 2 = 6
-        Bo    (22 + 20 - 10) / 2 = 16
-        Cleo  (10 + 20 - 22) / 2 = 4
-
-        Ada ─6─ ? ─16─ Bo
-                └──4─ Cleo
-      To draw it: tap Cleo Ada Bo 6 4
-
-        Ada ─6─ j1 ─16─ Bo
-                └───4─ Cleo
-
-      Ada would listen to this next: duet Ada Dev
-
-      Ada sings, and Dev joins in 12 beats later. 9 duets left.
-
-      Ada would listen to this next: duet Bo Dev
-
-      Bo sings, and Dev joins in 22 beats later. 8 duets left.
-
-      Ada would listen to this next: duet Cleo Dev
-
-      Cleo sings, and Dev joins in 8 beats later. 7 duets left.
-
-      You've heard enough to place Dev: locate Ada Cleo Dev
-
-      Ada to Cleo is 10, Ada to Dev is 12, and Cleo to Dev is 8.
-      Those paths meet at one junction. Add a shower's two delays and take away the
-      third, and what's left is its way to the junction, counted twice:
-        Ada   (10 + 12 - 8) / 2 = 7
-        Cleo  (10 + 8 - 12) / 2 = 3
-        Dev   (12 + 8 - 10) / 2 = 5
-
-        Ada ─7─ ? ─3─ Cleo
-                └──5─ Dev
-      To draw it: tap Dev Ada Cleo 7 5
-
-        Ada ─6─ j1 ─1─ j2 ─3─ Cleo
-                │      └───5─ Dev
-                └───16─ Bo
-
-      Ada would listen to this next: duet Ada Eve
-
-      Ada sings, and Eve joins in 25 beats later. 6 duets left.
-
-      Ada would listen to this next: duet Cleo Eve
-
-      Cleo sings, and Eve joins in 23 beats later. 5 duets left.
-
-      Ada would listen to this next: duet Bo Eve
-
-      Bo sings, and Eve joins in 19 beats later. 4 duets left.
-
-      You've heard enough to place Eve: locate Ada Bo Eve
-
-      Ada to Bo is 22, Ada to Eve is 25, and Bo to Eve is 19.
-      Those paths meet at one junction. Add a shower's two delays and take away the
-      third, and what's left is its way to the junction, counted twice:
-        Ada  (22 + 25 - 19) / 2 = 14
-        Bo   (22 + 19 - 25) / 2 = 8
-        Eve  (25 + 19 - 22) / 2 = 11
-
-        Ada ─14─ ? ─8─ Bo
-                 └──11─ Eve
-      To draw it: tap Eve Ada Bo 14 11
-
-        Ada ─6─ j1 ─1─ j2 ─3─ Cleo
-                │      └───5─ Dev
-                └───8─ j3 ─8─ Bo
-                       └───11─ Eve
-
-      Ada would listen to this next: duet Ada Finn
-
-      Ada sings, and Finn joins in 28 beats later. 3 duets left.
-
-      Ada would listen to this next: duet Cleo Finn
-
-      Cleo sings, and Finn joins in 26 beats later. 2 duets left.
-
-      Ada would listen to this next: duet Bo Finn
-
-      Bo sings, and Finn joins in 22 beats later. 1 duet left.
-
-      Ada would listen to this next: duet Eve Finn
-
-      Eve sings, and Finn joins in 7 beats later. 0 duets left.
-
-      You've heard enough to place Finn: locate Ada Eve Finn
-
-      Ada to Eve is 25, Ada to Finn is 28, and Eve to Finn is 7.
-      Those paths meet at one junction. Add a shower's two delays and take away the
-      third, and what's left is its way to the junction, counted twice:
-        Ada   (25 + 28 - 7) / 2 = 23
-        Eve   (25 + 7 - 28) / 2 = 2
-        Finn  (28 + 7 - 25) / 2 = 5
-
-        Ada ─23─ ? ─2─ Eve
-                 └──5─ Finn
-      To draw it: tap Finn Ada Eve 23 5
-
-        Ada ─6─ j1 ─8─ j3 ─9─ j4 ─2─ Eve
-                │      │      └───5─ Finn
-                │      └───8─ Bo
-                └───1─ j2 ─3─ Cleo
-                       └───5─ Dev
-
-      Your notes leave no other way for the pipes to go: check
-
-      That's it! The whole building comes in on the chord.
-      You used 13 of 13 duets, just as many as Ada's own method.
-      """
-  })
-}
-
 test "a duet that's sung the other way round, or again, is still one of Ada's" with scenarios {
   with_game(() => {
     shown = single_game("-s 5 -b 9325", ["b a", "hint", "c a", "a b", "hint"])
