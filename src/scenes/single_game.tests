@@ -1,5 +1,5 @@
 // What a single game says, apart from drawing and hints.
-import server/scenarios
+import server/scenarios { run_command }
 import ../main { with_game }
 import ./transcript { expect_transcript, game_help, how_ada_solves, how_to_locate, welcome }
 
@@ -118,5 +118,12 @@ test "without a street, there are no doorways, stars or street command" with sce
         > a c
         """,
     )
+  })
+}
+
+test "a long delay is printed in full" with scenarios {
+  with_game(() => {
+    result = run_command("--building 77", input: "Ada Bo\n")
+    expect result.stdout.ends_with("Ada sings, and Bo joins in 20 beats later. 16 duets left.\n\n")
   })
 }
