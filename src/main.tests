@@ -5,6 +5,11 @@ import ./scenes/elm_street { begin }
 
 pub fn with_game(scene: fn()) { scenarios.run(main, autostart: false, scene) }
 
+// The same, on a machine that has another program too.
+pub fn with_game_beside(other: concurrent fn(Str) -> u8, scene: fn()) {
+  scenarios.run(main, autostart: false, other_programs: other, scene)
+}
+
 test "each line is answered before the next is read" with scenarios {
   with_game(() => {
     game = start_command("--building 1 --showers 5")

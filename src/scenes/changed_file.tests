@@ -1,11 +1,13 @@
 // What a run does when something else changes or removes its FILE.
+import file_changes { Snapshot }
+import io
 import sim
 import server/scenarios {
   HostProcess, becomes_true, read_file_bytes, remove_file, run_command, set_disk_fault,
   start_command, write_file,
 }
 import ../diary { Address }
-import ../main { with_game }
+import ../main { with_game, with_game_beside }
 import ../street { Street }
 import ./elm_street { begin, playing, reopen }
 
@@ -135,31 +137,45 @@ test "no line gets a reply if FILE has gone and can't be made again" with scenar
   })
 }
 
+// Runs the program again and again on a new street. Each time, a street that's at the second door
+// takes FILE's place before a later one of its file operations. Returns how often that was lost.
+fn changes_lost(program: Str, arguments: Str) -> Int {
+  var lost = 0, operation = 0
+  loop {
+    operation += 1
+    write_file("elm.street", read_file_bytes("ours") else panic("it was made"))
+    (_, change) = sim.pause_at_file_operation(
+      operation,
+      1m,
+      () => run_command(arguments, input: "a b\n", program: program),
+      _ => write_file("elm.street", read_file_bytes("theirs") else panic("it was made")),
+    )
+
+    if change is none { return lost }
+    if not run_command(reopen).stdout.starts_with("Door 2") { lost += 1 }
+  }
+}
+
+// A program that makes just one of the library's checked saves, with no game around it.
+fn bare_save(_name: Str) -> u8 {
+  {
+    ours = io.read("ours")
+    Snapshot { bytes: ours }.replace_if_unchanged("elm.street", ours)
+  } catch _ {
+    return 1
+  }
+
+  0
+}
+
 test "a change at any moment is kept, but for the instant before a save takes its place"
     with scenarios {
-  with_game(() => {
-    _ = run_command("--street copy -s 3 -b 2", input: win_first_door)
-    theirs = read_file_bytes("copy") else panic("it was made")
-    _ = run_command(begin)
-    ours = read_file_bytes("elm.street") else panic("it was made")
+  with_game_beside(bare_save, () => {
+    _ = run_command("--street ours -s 3 -b 2")
+    _ = run_command("--street theirs -s 3 -b 2", input: win_first_door)
 
-    var lost = List<Int>(), operation = 0
-    loop {
-      operation += 1
-      write_file("elm.street", ours)
-      (_, change) = sim.pause_at_file_operation(
-        operation,
-        1m,
-        () => run_command(begin, input: "a b\n"),
-        _ => write_file("elm.street", theirs),
-      )
-
-      if change is none { break }
-      if not run_command(reopen).stdout.starts_with("Door 2") { lost.push(operation) }
-    }
-
-    // The run saves as it starts, and again for the duet. Each save looks for the last time once
-    // its new file is on the disk, and takes five more operations to rename that.
-    expect lost.size <= 2 * 5
+    // That instant is inside the library, so it's measured there. The run saves as it starts and
+    // again for the duet, and may miss no more than two such saves would.
+    expect changes_lost("main", begin) <= 2 * changes_lost("bare_save", "")
   })
 }
