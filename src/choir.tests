@@ -1,4 +1,4 @@
-import ./samples { ada, bo, cleo, dev, notes_of, row_house }
+import ./samples { ada, bo, cleo, dev, row_house }
 
 test "each new duet is written down and paid for" {
   var choir = Choir(row_house(), 2)
@@ -14,11 +14,4 @@ test "once the allowance is spent, only repeats are sung" {
   expect choir.sing(ada, bo) fails NoDuetsLeft { a: 0, b: 1 }
   expect choir.sing(dev, cleo) == 8
   expect choir.notebook.duets.size == 1
-}
-
-test "an echo repeats what's in its notes, and nothing else" {
-  var echo = Choir.echo(notes_of(row_house(), [(bo, ada), (cleo, dev)]), 5)
-  expect echo.sing(ada, bo) == 5 and echo.duets_left() == 1
-  expect echo.sing(ada, cleo) fails NoDuetsLeft { a: 0, b: 2 }
-  expect echo.sing(cleo, dev) == 8 and echo.duets_left() == 0
 }

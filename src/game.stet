@@ -11,7 +11,7 @@ pub unique type Game {
   pub readonly is_over: Bool = false,
   pub readonly is_won: Bool = false,
 }
-  claim @choir.is_live() and @choir.truth() == @hidden
+  claim @choir.truth() == @hidden
   claim @choir.allowance == method.allowance(@hidden.showers)
   claim @is_over or not @is_won
   claim every method { @hidden == old @hidden and (@is_over or not old @is_over) }

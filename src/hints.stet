@@ -4,7 +4,7 @@ part proofs/hints
 import ./answer
 import ./deduction { Settled, Sighting }
 import ./diagram { Clash, Diagram }
-import ./method
+import ./echo
 import ./notebook { Duet, Notebook }
 import ./plumbing { Plumbing, Shower, ShowerCount, path_beats }
 import ./routes
@@ -98,7 +98,7 @@ pub fn next_move(notes: Notebook, plan: Diagram) -> Hint {
   if deduction.next_sighting(plan, piece.known) is some(sighting) { return :locate(sighting) }
   if next_duet(piece, plan.showers) is some(useful) {
     // Ada goes on with her own method, unless the player has strayed from it.
-    (a, b) = method.next_duet(notes, plan.showers) else useful
+    (a, b) = echo.adas_next_duet(notes, plan.showers) else useful
     return :sing(a, b)
   }
 

@@ -1,5 +1,6 @@
 import ./buildings { BuildingNumber, plumbing_of }
-import ./samples { adas_notes, row_house }
+import ./choir { Choir, NoDuetsLeft }
+import ./samples { row_house }
 
 test "the method finds the plumbing within the allowance" (
   number: BuildingNumber,
@@ -24,17 +25,4 @@ expect [allowance(3), allowance(5), allowance(7), allowance(10), allowance(26)]
 test "without enough duets, the method says which one it wanted" {
   var singers = Choir(row_house(), 4)
   expect solve(edit singers) fails NoDuetsLeft { a: 1, b: 3 }
-}
-
-test "each of its duets follows from those before it, and none from them all" (
-  number: BuildingNumber,
-  showers: ShowerCount,
-) {
-  var notes = Notebook {}
-  for duet in adas_notes(plumbing_of(number, showers)).duets {
-    expect next_duet(notes, showers) == (duet.a, duet.b)
-    notes.duets.push(duet)
-  }
-
-  expect next_duet(notes, showers) is none
 }

@@ -29,9 +29,21 @@ pub spec fn most_duets(placed: Int) -> Int {
 
 // Facts about any plumbing.
 
-proof fn from_first_shower(truth: Pipe, a: Shower) {
-  require not feeds(truth, first_shower)
-  claim path_beats(truth, first_shower, a) == fork_depth(truth, a, a)
+proof fn from_first_shower(a: Shower) {
+  claim every building: Plumbing {
+    path_beats(building.trunk, first_shower, a) == fork_depth(building.trunk, a, a)
+  } by {
+    plumbing.path_passes_fork(building.trunk, first_shower, a)
+  }
+}
+
+proof fn paths_pass_forks(a: Shower, b: Shower) {
+  claim every truth: Pipe {
+    path_beats(truth, a, b)
+      == fork_depth(truth, a, a) + fork_depth(truth, b, b) - 2 * fork_depth(truth, a, b)
+  } by {
+    plumbing.path_passes_fork(truth, a, b)
+  }
 }
 
 proof fn forks_either_way(truth: Pipe, a: Shower, b: Shower) {
