@@ -42,6 +42,11 @@ pub fn Diary.address(self) -> Address {
 
 pub fn Diary.is_finished(self) -> Bool { @ended.size == doors }
 
+// How much has been written in a diary. That tells whether a line changed it, without a copy of it.
+pub data Length { ended: Size, moves: Size }
+
+pub fn Diary.length(self) -> Length { Length { ended: @ended.size, moves: @moves.size } }
+
 // How the player is doing in a building that hasn't ended.
 pub data Standing { duets: Size, in_reach: List<Star> }
 

@@ -13,7 +13,7 @@ import ./street_file { Changed, InUse, NotAStreet, StreetFile }
 claim never uses buildings.plumbing_of except [Session.new]
 
 // Files are changed only to lock a street and to save it.
-claim never uses files except [files.read, StreetFile.open, StreetFile.keep]
+claim never uses files except [files.read, StreetFile.open, StreetFile.check_and_save]
 
 // Work out a building's hidden plumbing from how long a sung note takes between its showers.
 data Options {
@@ -70,32 +70,39 @@ fn play(address: Address) {
 // There's no reply to show until what the line changed has been kept.
 fn answer(edit walk: Street, edit file: StreetFile, line: Str) -> Text {
   require not walk.is_over()
-  claim if succeeds { StreetFile.keep returned _ and file.kept == walk.diary }
+  proved require file.holds(walk.diary)
+  claim if succeeds {
+    StreetFile.check_and_save returned _ and file.holds(walk.diary)
+  }
+
   claim never uses Console
 
+  before = walk.diary.length()
   reply = walk.reply(line)
-  file.keep(walk.diary)
+  file.check_and_save(walk.diary, was_saved: walk.diary.length() == before)
   reply
 }
 
 fn play_street(path: Path, options: Options) {
-  claim before Console.print(_) { StreetFile.keep returned _ }
+  claim before Console.print(_) { StreetFile.check_and_save returned _ }
   claim never uses Street.reply except [answer]
 
-  var file = StreetFile.open(path)
-  saved = file.load()
+  var (file, saved) = StreetFile.open(path)
   is_new = saved is none
   var walk = saved else Street(options.address())
   options.check_against(walk.diary.first)
 
   // A reopened street is saved too, so that a file which can't be written is refused at once.
-  file.keep(walk.diary)
+  file.check_and_save(walk.diary, was_saved: false)
   Console.print("{if is_new { walk.welcome() } else { walk.welcome_back() }}\n")
   var input = io.stdin()
   while not walk.is_over() {
+    invariant file.holds(walk.diary)
+
     line = next_line(edit input) else return
     if line.is_blank() {
-      file.keep(walk.diary)  // It gets no reply, but the file is looked after at any line.
+      // It gets no reply, but the file is looked after at any line.
+      file.check_and_save(walk.diary, was_saved: true)
     } else {
       Console.print("{answer(edit walk, edit file, line)}\n")
     }

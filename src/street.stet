@@ -91,7 +91,10 @@ pub fn Street.reply(edit self, line: Str) -> Text {
   claim @diary.first == before.first and @diary.ended.size <= before.ended.size + 1
   claim before.ended.size <= @diary.ended.size and @diary.ended[..before.ended.size] == before.ended
 
-  // One ends only when this line ends its game.
+  // A line that leaves the diary's length alone leaves nothing new to save.
+  claim if @diary.length() == before.length() { @diary == before }
+
+  // A building ends only when this line ends its game.
   claim if @diary.ended.size > before.ended.size {
     any Session.reply(game, typed) returned _ { typed == line and game.is_over() }
   }
