@@ -1,7 +1,9 @@
 // What a run does with the FILE that it's given: other options, other files and other runs.
+import codec
 import server/scenarios { check_concurrent, read_file_bytes, run_command, write_file }
 import ../main { with_game }
 import ./elm_street { begin, expect_refusal, playing, reopen }
+import ./transcript { doorway, expect_transcript }
 
 test "options that differ from the first building are refused, and named" with scenarios {
   with_game(() => {
@@ -66,6 +68,38 @@ test "two runs at once never lose each other's moves" with scenarios {
       busy: ["open in another run"],
       first_input: "a b\n",
       second_input: "a c\n",
+    )
+  })
+}
+
+test "a file that an earlier build wrote opens, with its stars, notes, diagram and hint"
+    with scenarios {
+  with_game(() => {
+    hex = "4120737472656574206f6620566f6963657320696e207468652050697065730a92d9165a83"
+      + "3407c0900ba56544412020424468696e744c70697065206120687562203345637574206144"
+      + "756e646f82766b22fe0203a10339050d62afb782766b22fe020363c06d99c07871c09a6300"
+    write_file("elm.street", codec.from_hex(hex) else panic("it's hex"))
+    expect_transcript(
+      "--street elm.street",
+      """
+        {doorway(2, building: 3, showers: 4, duets: 5)}
+
+               A  B  C
+        Bo    22
+        Cleo   .  .
+        Dev    .  .  .
+        5 duets left.
+
+          Ada ─3─ hub
+
+        > street
+        Door 1: building 2, 3 showers, 0 duets. Stars: solved, unaided, thrifty.
+        Door 2: building 3, 4 showers, 1 duet so far. In reach: solved, thrifty.
+        3 of 15 stars.
+
+        > undo
+        Your diagram is empty.
+        """,
     )
   })
 }
