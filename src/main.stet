@@ -3,6 +3,7 @@ import cli
 import io
 import system
 import ./buildings { BuildingNumber }
+import ./conversation { Conversation }
 import ./diary { Address }
 import ./plumbing { ShowerCount }
 import ./session { Session }
@@ -54,21 +55,23 @@ fn Options.check_against(self, first: Address) {
   if not options.is_empty() { fail BeganWith { options } }
 }
 
-// Returns none at the end of the input.
-fn next_line(edit input: io.Reader) -> Text? { (try input.read_line()).utf8_lossy() }
-
-fn play(address: Address) {
-  var game = Session(address.number, address.showers)
-  Console.print("{game.welcome()}\n")
+// Prints the reply to each line of the input, until that or the game ends.
+fn converse<C: Conversation, E>(edit game: C, reply_to: fn(edit C, Str) -> Text? fails E) {
   var input = io.stdin()
   while not game.is_over() {
-    line = next_line(edit input) else return
-    if not line.is_blank() { Console.print("{game.reply(line)}\n") }
+    line = input.read_line() else return
+    if reply_to(edit game, line.utf8_lossy()) is some(reply) { Console.print("{reply}\n") }
   }
 }
 
+fn play(address: Address) {
+  var single = Session(address.number, address.showers)
+  Console.print("{single.welcome()}\n")
+  converse(edit single, (game, line) => game.hear(line))
+}
+
 // There's no reply to show until what the line changed has been kept.
-fn answer(edit walk: Street, edit file: StreetFile, line: Str) -> Text {
+fn hear_and_keep(edit walk: Street, edit file: StreetFile, line: Str) -> Text? {
   require not walk.is_over()
   proved require file.holds(walk.diary)
   claim if succeeds {
@@ -78,14 +81,14 @@ fn answer(edit walk: Street, edit file: StreetFile, line: Str) -> Text {
   claim never uses Console
 
   before = walk.diary.length()
-  reply = walk.reply(line)
+  reply = walk.hear(line)
   file.check_and_save(walk.diary, was_saved: walk.diary.length() == before)
   reply
 }
 
 fn play_street(path: Path, options: Options) {
   claim before Console.print(_) { StreetFile.check_and_save returned _ }
-  claim never uses Street.reply except [answer]
+  claim never uses Street.reply except [hear_and_keep]
 
   var (file, saved) = StreetFile.open(path)
   is_new = saved is none
@@ -95,18 +98,7 @@ fn play_street(path: Path, options: Options) {
   // A reopened street is saved too, so that a file which can't be written is refused at once.
   file.check_and_save(walk.diary, was_saved: false)
   Console.print("{if is_new { walk.welcome() } else { walk.welcome_back() }}\n")
-  var input = io.stdin()
-  while not walk.is_over() {
-    invariant file.holds(walk.diary)
-
-    line = next_line(edit input) else return
-    if line.is_blank() {
-      // It gets no reply, but the file is looked after at any line.
-      file.check_and_save(walk.diary, was_saved: true)
-    } else {
-      Console.print("{answer(edit walk, edit file, line)}\n")
-    }
-  }
+  converse(edit walk, (game, line) => hear_and_keep(edit game, edit file, line))
 }
 
 fn main() -> u8 {

@@ -5,6 +5,7 @@ import unicode
 import ./answer
 import ./buildings { BuildingNumber }
 import ./commands { Command }
+import ./conversation { Conversation }
 import ./deduction { Sighting }
 import ./diagram { Clash, Diagram, Edit }
 import ./drawing
@@ -326,4 +327,9 @@ fn Session.score(self) -> Text {
 
   if used == par { return "{spent}, just as many as Ada's own method." }
   "{spent}. Ada's own method takes {par}."
+}
+
+pub Session is Conversation {
+  fn is_over(self) -> Bool { @is_over() }
+  fn reply(edit self, line: Str) -> Text { @reply(line) }
 }

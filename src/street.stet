@@ -2,6 +2,7 @@
 part proofs/street
 
 import ./commands
+import ./conversation { Conversation }
 import ./diary { Address, Diary, Outcome, Standing, doors }
 import ./neighbors
 import ./session { Session }
@@ -144,4 +145,9 @@ fn Street.play(edit self, line: Str) -> Text {
   @diary.moves.clear()
   @session = session_at(@diary.address())
   "{reply}\n{stars.sentence(earned)}\n\n{@doorway()}"
+}
+
+pub Street is Conversation {
+  fn is_over(self) -> Bool { @is_over() }
+  fn reply(edit self, line: Str) -> Text { @reply(line) }
 }
