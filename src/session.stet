@@ -76,8 +76,14 @@ pub fn Session.new(number: BuildingNumber, showers: ShowerCount) -> Session {
 pub fn Session.is_over(self) -> Bool { @game.is_over }
 
 // A line that changes the game, and doesn't end it, changes one of these.
-pub fn Session.progress(self) -> (Size, Size, Bool) {
-  (@duets_used(), @earlier_plans.size, @is_hinted)
+pub data Progress { duets_used: Size, changes_to_undo: Size, is_hinted: Bool }
+
+pub fn Session.progress(self) -> Progress {
+  Progress {
+    duets_used: @duets_used(),
+    changes_to_undo: @earlier_plans.size,
+    is_hinted: @is_hinted,
+  }
 }
 
 pub fn Session.welcome(self) -> Text {
@@ -189,7 +195,7 @@ pub fn Session.reply(edit self, line: Str) -> Text {
 
 fn Session.options(self) -> Text { "--building {@number} --showers {@game.showers()}" }
 
-pub fn Session.duets_left(self) -> Text {
+pub fn Session.duets_left_sentence(self) -> Text {
   "{@game.choir.duets_left().with_noun("duet", "duets")} left."
 }
 
@@ -200,7 +206,7 @@ fn Session.duet(edit self, a: Shower, b: Shower) -> Text {
   }
 
   heard = "{name(a)} sings, and {name(b)} joins in {beats} beats later."
-  cost = if is_repeat { "You'd heard that, so it's free." } else { @duets_left() }
+  cost = if is_repeat { "You'd heard that, so it's free." } else { @duets_left_sentence() }
   drawn = @plan.delay(a, b) else return "{heard} {cost}"
   verdict = if drawn == beats {
     "Your diagram agrees."
@@ -223,7 +229,7 @@ pub fn Session.notes(self) -> Text {
 
   var alignments = List.filled(showers, unicode.Align.right)
   alignments[0] = :left
-  "{unicode.format_table(rows, alignments)}{@duets_left()}"
+  "{unicode.format_table(rows, alignments)}{@duets_left_sentence()}"
 }
 
 fn Session.hint(edit self) -> Text {
@@ -278,7 +284,7 @@ fn Session.check(edit self) -> Text {
     :right => "That's it! The whole building comes in on the chord.\n{@score()}"
     :contradicts(heard) => wording.clash(Clash { heard, drawn: drawn.delay(heard.a, heard.b) })
     :disproved(heard) => """
-      Not quite. {name(heard.a)} and {name(heard.b)} try it out, and that takes a duet. {@duets_left()}
+      Not quite. {name(heard.a)} and {name(heard.b)} try it out, and that takes a duet. {@duets_left_sentence()}
       {wording.clash(Clash { heard, drawn: drawn.delay(heard.a, heard.b) })}
       """
     :lost => {

@@ -57,22 +57,30 @@ pub fn Street.welcome(self) -> Text {
 pub fn Street.welcome_back(self) -> Text {
   claim never uses Session.new
 
-  if @diary.is_finished() { return @doorway() }
+  if @diary.is_finished() { return @closing_list() }
   "{@doorway()}\n\n{@session.notes()}\n\n{@session.diagram()}"
 }
 
-// Introduces the building that's being played, or sums up the street if there's none left.
+// Introduces the building that's being played.
 fn Street.doorway(self) -> Text {
   // A second game in this building could be ended, to learn its pipes or Ada's score.
   claim never uses Session.new
 
-  if @diary.is_finished() { return "{@diary.listing(none)}\nThat's the whole street." }
   Address { number, showers } = @diary.address()
   """
-    Door {@diary.ended.size + 1} of {doors}: building {number}, with {@session.duets_left()}
+    Door {@diary.ended.size + 1} of {doors}: building {number}, with {@session.duets_left_sentence()}
       {neighbors.everyone(showers)}.
     Three stars for a win with no hints, in no more duets than Ada takes.
     """
+}
+
+fn Street.closing_list(self) -> Text { "{@diary.listing(none)}\nThat's the whole street." }
+
+// What's shown after a building has ended.
+fn Street.what_comes_next(self) -> Text {
+  claim never uses Session.new
+
+  if @diary.is_finished() { @closing_list() } else { @doorway() }
 }
 
 // The reply to `street`.
@@ -108,7 +116,7 @@ pub fn Street.reply(edit self, line: Str) -> Text {
         and outcome.duets == game.duets_used()
         and outcome.stars == stars.earned(game)
         and @session.is_fresh()
-        and result == "{single}\n{stars.sentence(outcome.stars)}\n\n{@doorway()}"
+        and result == "{single}\n{stars.sentence(outcome.stars)}\n\n{@what_comes_next()}"
     }
   }
 
@@ -144,7 +152,7 @@ fn Street.play(edit self, line: Str) -> Text {
 
   @diary.moves.clear()
   @session = session_at(@diary.address())
-  "{reply}\n{stars.sentence(earned)}\n\n{@doorway()}"
+  "{reply}\n{stars.sentence(earned)}\n\n{@what_comes_next()}"
 }
 
 pub Street is Conversation {
