@@ -1,5 +1,5 @@
 // One game as a conversation: each line from the player gets a reply. It uses no ports.
-part proofs/session
+part session_rules, proofs/session
 
 import unicode
 import ./answer
@@ -28,34 +28,6 @@ pub type Session {
 }
   claim @plan.showers == @game.showers()
   claim every earlier in @earlier_plans { earlier.showers == @game.showers() }
-
-// Whether the diagram is the building's plumbing: it's finished, and every route in it has the true
-// length. That leaves no choice of layout, and says nothing of names or of the order of drawing.
-spec fn is_right(plan: Diagram, building: Plumbing) -> Bool {
-  answer.is_finished(plan) and answer.has_delays_of(plan, building)
-}
-
-// Whether the diagram is finished, and has the delay of each duet that was heard.
-spec fn fits_the_notes(plan: Diagram, notes: Notebook) -> Bool {
-  answer.is_finished(plan) and every duet in notes.duets {
-    routes.beats_between(plan.links, :shower(duet.a), :shower(duet.b)) == duet.beats
-  }
-}
-
-// A check is free, and the game goes on, if the player could tell that it would fail. Any other
-// wrong answer costs a duet, or else the game.
-spec fn is_fair_check(before: Session, after: Session) -> Bool {
-  choir = before.game.choir
-  if not fits_the_notes(before.plan, choir.notebook) {
-    return not after.game.is_over and after.game.choir.notebook == choir.notebook
-  }
-
-  if is_right(before.plan, choir.truth()) or choir.duets_left() == 0 {
-    return after.game.is_over and after.game.choir.notebook == choir.notebook
-  }
-
-  not after.game.is_over and after.game.choir.duets_left() == choir.duets_left() - 1
-}
 
 // Whether nothing has been heard, drawn or hinted, and there's nothing to undo.
 pub spec fn Session.is_fresh(self) -> Bool {
@@ -105,73 +77,22 @@ pub fn Session.welcome(self) -> Text {
 }
 
 pub fn Session.reply(edit self, line: Str) -> Text {
+  // A command keeps to the rules in session_rules.stet, and any other line changes nothing.
+  spec typed = commands.parse(line, (old self).game.showers())
+  claim if typed returns command { is_fair_turn(old self, self, command, result) }
+  claim if typed fails _ { identical(self, old self) }
+
+  // A street doesn't keep a line that made no progress, so such a line has to change nothing.
+  claim if not @is_over() and @progress() == (old self).progress() { identical(self, old self) }
+
   // The building's number would give the plumbing away, and a second game would give free duets.
   claim never uses buildings.plumbing_of
   claim never uses Game.new
 
-  spec before = (old self).game.choir
-  spec typed = commands.parse(line, before.showers())
-  claim @game.choir.truth() == before.truth()
-
-  // A line that isn't a command changes nothing.
-  claim if typed fails _ { identical(self, old self) }
-
-  // Only a duet or a check can cost anything, and then just one duet.
-  claim if typed returns asked {
-    match asked {
-      :duet(a, b) => if before.notebook.has_heard(a, b) {
-        @game.choir.duets_left() == before.duets_left()
-      } else {
-        @game.choir.duets_left() == max(before.duets_left() - 1, 0)
-      }
-      :check => before.duets_left() - 1 <= @game.choir.duets_left() <= before.duets_left()
-      else => @game.choir.duets_left() == before.duets_left()
-    }
-  }
-
-  // A duet that's a repeat, or can be paid for, is answered with the sum of the pipes on its path.
-  claim if typed returns :duet(a, b)
-      and (before.notebook.has_heard(a, b) or before.duets_left() > 0) {
-    beats = path_beats(before.truth().trunk, a, b)
-    result.starts_with("{name(a)} sings, and {name(b)} joins in {beats} beats later.")
-  }
-
   // Hints and `locate` are true if their notes are, so they get the player's own, and the diagram.
-  claim before lessons.locate(_, _, _, notes, plan) {
-    notes == (old self).game.choir.notebook and plan == (old self).plan
-  }
-
-  claim before hints.next_move(notes, plan) {
-    notes == (old self).game.choir.notebook and plan == (old self).plan
-  }
-
-  // A check wins if the diagram is right, and only then.
-  claim if typed returns :check {
-    (Game.judge returned :right) == is_right((old self).plan, before.truth())
-  }
-
-  // The game ends when the player leaves or wins, or checks a wrong answer and can't pay for it.
-  claim if typed returns asked and not old @is_over() {
-    match asked {
-      :solve | :quit => @is_over()
-      :check => if is_right((old self).plan, before.truth()) {
-        @is_over()
-      } else {
-        not @is_over() or before.duets_left() == 0
-      }
-      else => not @is_over()
-    }
-  }
-
-  claim if typed returns :check and not old @is_over() { is_fair_check(old self, self) }
-
-  // Stars go by these two. Only the right diagram wins, and only a hint counts as one.
-  claim @game.is_won
-    == (old @game.is_won or (typed returns :check and is_right((old self).plan, before.truth())))
-  claim @is_hinted == (old @is_hinted or typed returns :hint)
-
-  // A street doesn't keep a line that made no progress, so such a line has to change nothing.
-  claim if not @is_over() and @progress() == (old self).progress() { identical(self, old self) }
+  spec known = ((old self).game.choir.notebook, (old self).plan)
+  claim before lessons.locate(_, _, _, notes, plan) { (notes, plan) == known }
+  claim before hints.next_move(notes, plan) { (notes, plan) == known }
 
   command = commands.parse(line, @game.showers()) catch mistake { return mistake.message }
   match command {
@@ -271,8 +192,10 @@ pub fn Session.diagram(self) -> Text {
 }
 
 fn Session.check(edit self) -> Text {
+  claim is_fair_check((old self).game, @game, @plan)
+
+  // The words of the reply go by the verdict, so that has to agree.
   claim (Game.judge returned :right) == is_right(@plan, @game.choir.truth())
-  claim if not old @is_over() { is_fair_check(old self, self) }
 
   drawn = answer.plumbing_of(@plan) catch unfinished {
     missing = neighbors.names_of(unfinished.left_out)
