@@ -16,9 +16,12 @@ pub type Command =
   | solve
   | help
   | quit
+  | street  // A single game treats this as any other word that isn't a command.
 
 // What to tell the player about a line that isn't a command.
 pub data Mistake { message: Text }
+
+pub const not_a_command = "That isn't a command. Type \"help\" for the list."
 
 pub const help = """
   Listen
@@ -105,10 +108,11 @@ fn parse_place(word: Str, showers: ShowerCount) -> Place {
 
 fn usage(example: Str) -> Mistake { Mistake { message: "Write it like this: {example}" } }
 
-// `street` is a command only in a street, so `parse` doesn't know it.
-pub fn is_street(line: Str) -> Bool { line.lower_ascii().words().list() is ["street"] }
-
 pub fn parse(line: Str, showers: ShowerCount) -> Command {
+  // A street's proofs read the player's lines again, and need an answer for each.
+  claim never panics
+  claim terminates
+
   lower = line.lower_ascii()
   match lower.words().list() {
     ["duet", a, b] => parse_duet(a, b, showers)
@@ -142,6 +146,7 @@ pub fn parse(line: Str, showers: ShowerCount) -> Command {
     ["solve"] => :solve
     ["help"] | ["?"] => :help
     ["quit"] => :quit
-    else => fail Mistake { message: "That isn't a command. Type \"help\" for the list." }
+    ["street"] => :street
+    else => fail Mistake { message: not_a_command }
   }
 }

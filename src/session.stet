@@ -82,9 +82,6 @@ pub fn Session.reply(edit self, line: Str) -> Text {
   claim if typed returns command { is_fair_turn(old self, self, command, result) }
   claim if typed fails _ { identical(self, old self) }
 
-  // A street doesn't keep a line that made no progress, so such a line has to change nothing.
-  claim if not @is_over() and @progress() == (old self).progress() { identical(self, old self) }
-
   // The building's number would give the plumbing away, and a second game would give free duets.
   claim never uses buildings.plumbing_of
   claim never uses Game.new
@@ -95,6 +92,16 @@ pub fn Session.reply(edit self, line: Str) -> Text {
   claim before hints.next_move(notes, plan) { (notes, plan) == known }
 
   command = commands.parse(line, @game.showers()) catch mistake { return mistake.message }
+  @carry_out(command)
+}
+
+// The rest of `reply`, for a street, which has read the line already.
+pub fn Session.carry_out(edit self, command: Command) -> Text {
+  claim is_fair_turn(old self, self, command, result)
+
+  // A street doesn't keep a line that made no progress, so such a line has to change nothing.
+  claim if not @is_over() and @progress() == (old self).progress() { identical(self, old self) }
+
   match command {
     :duet(a, b) => @duet(a, b)
     :notes => @notes()
@@ -107,6 +114,7 @@ pub fn Session.reply(edit self, line: Str) -> Text {
     :check => @check()
     :solve => @solve()
     :help => commands.help
+    :street => commands.not_a_command
     :quit => {
       @game.give_up()
       "The pipes keep their secret. To try them again: {@options()}"

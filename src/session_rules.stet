@@ -9,6 +9,7 @@ spec fn is_fair_turn(before: Session, after: Session, command: Command, reply: S
       :check => is_fair_check(before.game, after.game, before.plan)
       :solve | :quit =>
         is_free(before.game, after.game) and ends_without_a_win(before.game, after.game)
+      :street => identical(after, before)
       else => is_free(before.game, after.game) and goes_on(before.game, after.game)
     }
 }

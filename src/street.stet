@@ -1,7 +1,7 @@
 // Five buildings as one conversation. Each is a session of its own. It uses no ports.
 part proofs/street
 
-import ./commands
+import ./commands { Command }
 import ./conversation { Conversation }
 import ./diary { Address, Diary, Outcome, Standing, doors }
 import ./neighbors
@@ -95,8 +95,10 @@ fn Street.listing(self) -> Text {
 pub fn Street.reply(edit self, line: Str) -> Text {
   require not @is_over()
 
-  // A building that has ended never changes.
   spec before = (old self).diary
+  spec typed = commands.parse(line, (old self).session.game.showers())
+
+  // A building that has ended never changes.
   claim @diary.first == before.first and @diary.ended.size <= before.ended.size + 1
   claim before.ended.size <= @diary.ended.size and @diary.ended[..before.ended.size] == before.ended
 
@@ -105,11 +107,12 @@ pub fn Street.reply(edit self, line: Str) -> Text {
 
   // A building ends only when this line ends its game.
   claim if @diary.ended.size > before.ended.size {
-    any Session.reply(game, typed) returned _ { typed == line and game.is_over() }
+    typed returns asked
+      and any Session.carry_out(game, command) returned _ { command == asked and game.is_over() }
   }
 
   // When one ends, that game's duets and stars are written down, and the next starts afresh.
-  claim every Session.reply(game, _) returned single {
+  claim every Session.carry_out(game, _) returned single {
     if game.is_over() {
       @diary.ended.last() is some(outcome)
         and outcome.address == before.address()
@@ -121,23 +124,26 @@ pub fn Street.reply(edit self, line: Str) -> Text {
   }
 
   // Asking for `street` changes nothing.
-  claim if commands.is_street(line) { identical(self, old self) and result == @listing() }
+  claim if typed returns :street { identical(self, old self) and result == @listing() }
 
-  if commands.is_street(line) { return @listing() }
   command = commands.parse(line, @session.game.showers()) catch mistake { return mistake.message }
   match command {
+    :street => @listing()
     :help => "{commands.help}\n{commands.street_help}"
     :quit => {
       @has_quit = true
       "Your place is kept."
     }
-    else => @play(line)
+    else => @play(command, line)
   }
 }
 
-fn Street.play(edit self, line: Str) -> Text {
+// Passes the command on to the building's game. The diary keeps the line that it was read from.
+fn Street.play(edit self, command: Command, line: Str) -> Text {
+  proved require commands.parse(line, @session.game.showers()) returns typed and typed == command
+
   before = @session.progress()
-  reply = @session.reply(line)
+  reply = @session.carry_out(command)
   if not @session.is_over() {
     if @session.progress() != before { @diary.moves.push(line) }
     return reply

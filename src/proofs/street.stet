@@ -5,7 +5,8 @@ part of street
 fn replayed(address: Address, moves: [Text]) -> Session {
   last = moves.last() else return session_at(address)
   var session = replayed(address, moves[..moves.size - 1])
-  _ = session.reply(last)
+  command = commands.parse(last, session.game.showers()) catch _ { return session }
+  _ = session.carry_out(command)
   session
 }
 
@@ -35,11 +36,11 @@ pub fn plays_as_one_game(edit walk: Street, edit alone: Session, line: Str) -> P
   // The street's own commands change nothing. All that their replies take from this building is its
   // size, the player's notes and whether there was a hint.
   command: commands.Command? = commands.parse(line, alone.game.showers()) catch _ { none }
-  if commands.is_street(line) or command is some(:help | :quit) {
+  if command is some(:street | :help | :quit) {
     notes = alone.game.choir.notebook
     in_reach = stars.in_reach(notes, alone.game.showers(), alone.is_hinted)
     listing = before.listing(Standing { duets: notes.duets.size, in_reach })
-    is_own_reply = if commands.is_street(line) {
+    is_own_reply = if command is some(:street) {
       said == listing
     } else {
       said == "{commands.help}\n{commands.street_help}" or said == "Your place is kept."
