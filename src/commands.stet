@@ -109,10 +109,6 @@ fn parse_place(word: Str, showers: ShowerCount) -> Place {
 fn usage(example: Str) -> Mistake { Mistake { message: "Write it like this: {example}" } }
 
 pub fn parse(line: Str, showers: ShowerCount) -> Command {
-  // A street's proofs read the player's lines again, and need an answer for each.
-  claim never panics
-  claim terminates
-
   lower = line.lower_ascii()
   match lower.words().list() {
     ["duet", a, b] => parse_duet(a, b, showers)

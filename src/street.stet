@@ -1,12 +1,12 @@
 // Five buildings as one conversation. Each is a session of its own. It uses no ports.
 part proofs/street
 
-import ./commands { Command }
+import ./commands
 import ./conversation { Conversation }
 import ./diary { Address, Diary, Outcome, Standing, doors }
 import ./neighbors
 import ./session { Session }
-import ./stars
+import ./stars { Star }
 
 pub type Street {
   pub readonly diary: Diary,
@@ -134,31 +134,29 @@ pub fn Street.reply(edit self, line: Str) -> Text {
       @has_quit = true
       "Your place is kept."
     }
-    else => @play(command, line)
+    else => {
+      progress = @session.progress()
+      reply = @session.carry_out(command)
+      if @session.is_over() {
+        earned = move_next_door(edit @diary, edit @session)
+        return "{reply}\n{stars.sentence(earned)}\n\n{@what_comes_next()}"
+      }
+
+      if @session.progress() != progress { @diary.moves.push(line) }
+      reply
+    }
   }
 }
 
-// Passes the command on to the building's game. The diary keeps the line that it was read from.
-fn Street.play(edit self, command: Command, line: Str) -> Text {
-  proved require commands.parse(line, @session.game.showers()) returns typed and typed == command
+// Writes down the game that has ended, and starts the next. Returns the stars that it earned.
+fn move_next_door(edit record: Diary, edit game: Session) -> List<Star> {
+  proved require game.is_over()
 
-  before = @session.progress()
-  reply = @session.carry_out(command)
-  if not @session.is_over() {
-    if @session.progress() != before { @diary.moves.push(line) }
-    return reply
-  }
-
-  earned = stars.earned(@session)
-  @diary.ended.push(Outcome {
-    address: @diary.address(),
-    duets: @session.duets_used(),
-    stars: earned,
-  })
-
-  @diary.moves.clear()
-  @session = session_at(@diary.address())
-  "{reply}\n{stars.sentence(earned)}\n\n{@what_comes_next()}"
+  earned = stars.earned(game)
+  record.ended.push(Outcome { address: record.address(), duets: game.duets_used(), stars: earned })
+  record.moves.clear()
+  game = session_at(record.address())
+  earned
 }
 
 pub Street is Conversation {
