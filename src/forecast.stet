@@ -13,11 +13,11 @@ import ./plumbing {
 
 // A layout that the method may come to, and the duets that it takes to get there. Lengths make no
 // difference to that, so each pipe here has one beat.
-data Route { layout: Pipe, duets: Int }
+data Candidate { layout: Pipe, duets: Int }
 
 fn tip(shower: Shower) -> Pipe { Pipe { beats: 1, end: :shower(shower) } }
 
-fn fork(left: Pipe, right: Pipe) -> Pipe { Pipe { beats: 1, end: :junction(left, right) } }
+fn junction_of(left: Pipe, right: Pipe) -> Pipe { Pipe { beats: 1, end: :junction(left, right) } }
 
 // How long it takes `a` to sing with `b`, and then `c` with the first shower.
 fn pairing(known: Notebook, a: Shower, b: Shower, c: Shower) -> Int? {
@@ -41,34 +41,34 @@ fn may_stay_together(known: Notebook, a: Shower, b: Shower, c: Shower) -> Bool {
 }
 
 // Each place where the newcomer may join this layout, with the duets that its partners then sing.
-fn placings(layout: Pipe, newcomer: Shower, known: Notebook) -> List<Route> {
-  claim every route in result { route.duets >= 1 }
+fn placings(layout: Pipe, newcomer: Shower, known: Notebook) -> List<Candidate> {
+  claim every candidate in result { candidate.duets >= 1 }
   claim every building: Plumbing {
     if known.is_true_of(building) and is_newcomer(newcomer, layout, building.trunk) {
-      any route in result {
-        route.layout == method.grown(layout, newcomer, building.trunk)
-          and route.duets == method.tries(layout, newcomer, building.trunk)
+      any candidate in result {
+        candidate.layout == method.grown(layout, newcomer, building.trunk)
+          and candidate.duets == method.tries(layout, newcomer, building.trunk)
       }
     }
   }
 
-  on_top = Route { layout: fork(layout, tip(newcomer)), duets: 1 }
+  on_top = Candidate { layout: junction_of(layout, tip(newcomer)), duets: 1 }
   :junction(left, right) = layout.end else return [on_top]
   (crowded, other) = crowded_first(left, right)
   (partner, next_partner) = (best_partner(crowded).0, best_partner(other).0)
   proof goes_one_way(partner, next_partner, newcomer)
-  var found = List<Route>()
+  var found = List<Candidate>()
   if may_stay_together(known, partner, next_partner, newcomer) { found.push(on_top) }
 
   if may_stay_together(known, partner, newcomer, next_partner) {
     found += placings(crowded, newcomer, known).map(below => {
-      Route { layout: fork(below.layout, other), duets: below.duets }
+      Candidate { layout: junction_of(below.layout, other), duets: below.duets }
     })
   }
 
   if may_stay_together(known, next_partner, newcomer, partner) {
     found += placings(other, newcomer, known).map(below => {
-      Route { layout: fork(crowded, below.layout), duets: 1 + below.duets }
+      Candidate { layout: junction_of(crowded, below.layout), duets: 1 + below.duets }
     })
   }
 
@@ -79,7 +79,7 @@ fn placings(layout: Pipe, newcomer: Shower, known: Notebook) -> List<Route> {
 pub fn fewest_duets(showers: Int) -> Int { 2 * showers - 3 }
 
 // Layouts multiply with each shower that the notes say little about. Seven showers have 945.
-const most_routes = 1000
+const most_candidates = 1000
 
 pub fn most_duets(notes: Notebook, showers: ShowerCount) -> Int {
   claim result >= fewest_duets(showers)
@@ -90,32 +90,35 @@ pub fn most_duets(notes: Notebook, showers: ShowerCount) -> Int {
   }
 
   known = deduction.deduce(notes, showers)
-  var routes: List<Route> = [Route { layout: tip(1), duets: 1 }]
+  var candidates: List<Candidate> = [Candidate { layout: tip(1), duets: 1 }]
   for newcomer in 2..showers {
-    invariant every route in routes { route.duets >= fewest_duets(newcomer) }
+    invariant every candidate in candidates { candidate.duets >= fewest_duets(newcomer) }
     invariant every building: Plumbing {
       if notes.is_true_of(building) and building.showers == showers {
-        has_true_route(routes, newcomer, building.trunk)
+        has_true_candidate(candidates, newcomer, building.trunk)
       }
     }
 
     // With too many to follow, allow for the method's worst case from here on.
-    if routes.size > most_routes {
+    if candidates.size > most_candidates {
       proof rest_is_within_worst_case(newcomer, showers)
-      return longest(routes) + allowance(showers) - allowance(newcomer)
+      return longest(candidates) + allowance(showers) - allowance(newcomer)
     }
 
     // The newcomer sings with the first shower, and then with its partners.
-    routes = routes.flat_map(route => placings(route.layout, newcomer, known).map(placed => {
-      Route { layout: placed.layout, duets: route.duets + 1 + placed.duets }
-    }))
+    candidates = candidates.flat_map(
+      candidate => placings(candidate.layout, newcomer, known).map(placed => {
+        Candidate { layout: placed.layout, duets: candidate.duets + 1 + placed.duets }
+      })
+    )
   }
 
-  longest(routes)
+  longest(candidates)
 }
 
-fn longest(routes: [Route]) -> Int {
-  claim every route in routes { route.duets <= result }
+fn longest(candidates: [Candidate]) -> Int {
+  claim every candidate in candidates { candidate.duets <= result }
 
-  routes.map(route => route.duets).max() else panic("true notes leave the true layout open")
+  candidates.map(candidate => candidate.duets).max()
+    else panic("true notes leave the true layout open")
 }

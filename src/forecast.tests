@@ -44,8 +44,11 @@ test "it's never below the true count, and another duet never raises it" (
 
 test "the layout is enough, even if the notes leave some lengths open" {
   // Bo and Cleo share a junction, and only their own duet says where it is.
-  trunk =
-    samples.fork(3, samples.tip(2, dev), samples.fork(4, samples.tip(1, bo), samples.tip(5, cleo)))
+  trunk = samples.junction(
+    3,
+    samples.tip(2, dev),
+    samples.junction(4, samples.tip(1, bo), samples.tip(5, cleo)),
+  )
   building = Plumbing.of(4, trunk) else panic("it's a tree")
   notes = notes_of(building, [(ada, bo), (ada, cleo), (ada, dev), (bo, dev), (cleo, dev)])
   expect most_duets(notes, 4) == 5 and adas_notes(building).duets.size == 5

@@ -1,9 +1,9 @@
 import ./choir { NoDuetsLeft }
-import ./samples { ada, bo, cleo, dev, eve, fork, row_house, tip }
+import ./samples { ada, bo, cleo, dev, eve, junction, row_house, tip }
 
 // Only Dev and Eve's duet tells this from the row house.
 fn near_miss() -> Plumbing {
-  trunk = fork(3, tip(2, bo), fork(4, tip(1, cleo), fork(6, tip(1, dev), tip(5, eve))))
+  trunk = junction(3, tip(2, bo), junction(4, tip(1, cleo), junction(6, tip(1, dev), tip(5, eve))))
   Plumbing.of(5, trunk) else panic("it's a tree")
 }
 

@@ -19,7 +19,7 @@ pub type Hint =
   | check
 
 // How far from `anchor` its paths to `a` and `b` part.
-fn fork(known: Notebook, anchor: Shower, a: Shower, b: Shower) -> Int {
+fn beats_to_fork(known: Notebook, anchor: Shower, a: Shower, b: Shower) -> Int {
   (some(to_a), some(to_b)) =
     (known.delay(anchor, a), known.delay(anchor, b)) else panic("the anchor's delays are known")
   between = if a == b { 0 } else { known.delay(a, b) else panic("the pair's delay is known") }
@@ -41,26 +41,29 @@ fn next_partner(piece: Settled, newcomer: Shower) -> Shower {
 
   // The best partner leaves the fewest of them to try, if its duet leads to a known junction too.
   candidates.min_by(partner => {
-    forks = candidates.map(shower => fork(known, anchor, partner, shower))
+    forks = candidates.map(shower => beats_to_fork(known, anchor, partner, shower))
     forks.map(depth => forks.count(other => other == depth)).max() else panic("the partner is one")
   }) else panic("a junction's third pipe leads to a shower")
 }
 
-// A duet that builds on any notes. Returns none if the whole building is settled.
-fn next_duet(piece: Settled, showers: ShowerCount) -> (Shower, Shower)? {
-  claim if result is none {
+// The showers that aren't in the settled piece. There are none once the whole building is settled.
+fn unsettled(piece: Settled, showers: ShowerCount) -> List<Shower> {
+  claim if result.is_empty() {
     every shower: Shower {
       if shower < showers { piece.showers.has(shower) }
     }
   }
 
+  List.filled_by(showers, shower => Shower(shower)).filter(shower => not piece.showers.has(shower))
+}
+
+// A duet that builds on any notes, for a player who has strayed from Ada's method.
+fn fallback_duet(piece: Settled, outside: [Shower]) -> (Shower, Shower) {
   if piece.showers.is_empty() { return (0, 1) }
 
   // Go on with whoever has the most known delays to the piece.
-  outside = List
-    .filled_by(showers, shower => Shower(shower))
-    .filter(shower => not piece.showers.has(shower))
-  newcomer = try outside.min_by(shower => -partners_within(piece, shower).size)
+  newcomer = outside.min_by(shower => -partners_within(piece, shower).size)
+    else panic("a shower is unsettled")
   (next_partner(piece, newcomer), newcomer)
 }
 
@@ -96,9 +99,9 @@ pub fn next_move(notes: Notebook, plan: Diagram) -> Hint {
   }
 
   if deduction.next_sighting(plan, piece.known) is some(sighting) { return :locate(sighting) }
-  if next_duet(piece, plan.showers) is some(useful) {
-    // Ada goes on with her own method, unless the player has strayed from it.
-    (a, b) = echo.adas_next_duet(notes, plan.showers) else useful
+  outside = unsettled(piece, plan.showers)
+  if not outside.is_empty() {
+    (a, b) = echo.adas_next_duet(notes, plan.showers) else fallback_duet(piece, outside)
     return :sing(a, b)
   }
 

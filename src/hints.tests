@@ -77,7 +77,10 @@ test "with one of her duets missing, or one too many, a hint builds on the notes
   }
 
   first = follow_hints(building, notes).first()
-  expect first.map(duet => (duet.a, duet.b)) == next_duet(deduction.settle(notes, showers), showers)
+  piece = deduction.settle(notes, showers)
+  outside = unsettled(piece, showers)
+  expect first.map(duet => (duet.a, duet.b))
+    == if outside.is_empty() { none } else { some(fallback_duet(piece, outside)) }
 }
 
 test "hints lead to the answer from any notes" (

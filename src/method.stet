@@ -31,7 +31,7 @@ table most_partners(candidates: Int) -> Int {
 // Enough duets for the method in any building of this size. Since it depends on nothing else, it
 // gives nothing away.
 pub fn allowance(showers: ShowerCount) -> Size {
-  claim result == most_duets(showers)
+  claim result == worst_case(showers)
 
   var duets = 1
   for newcomer in 2..showers { duets += 1 + most_partners(newcomer - 1) }

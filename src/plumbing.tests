@@ -1,4 +1,4 @@
-import ./samples { ada, bo, cleo, dev, eve, fork, row_house, tip }
+import ./samples { ada, bo, cleo, dev, eve, junction, row_house, tip }
 
 test "a delay adds up the pipes between the two showers, and no others" {
   house = row_house()
@@ -11,9 +11,9 @@ test "a delay adds up the pipes between the two showers, and no others" {
 }
 
 test "plumbing has to reach each shower exactly once" {
-  expect Plumbing.of(3, fork(1, tip(1, bo), tip(1, cleo))) is not none
-  expect Plumbing.of(4, fork(1, tip(1, bo), tip(1, cleo))) is none
-  expect Plumbing.of(3, fork(1, tip(1, bo), fork(1, tip(1, cleo), tip(1, dev)))) is none
-  expect Plumbing.of(3, fork(1, tip(1, bo), fork(1, tip(1, cleo), tip(1, bo)))) is none
-  expect Plumbing.of(3, fork(1, tip(1, bo), fork(1, tip(1, cleo), tip(1, ada)))) is none
+  expect Plumbing.of(3, junction(1, tip(1, bo), tip(1, cleo))) is not none
+  expect Plumbing.of(4, junction(1, tip(1, bo), tip(1, cleo))) is none
+  expect Plumbing.of(3, junction(1, tip(1, bo), junction(1, tip(1, cleo), tip(1, dev)))) is none
+  expect Plumbing.of(3, junction(1, tip(1, bo), junction(1, tip(1, cleo), tip(1, bo)))) is none
+  expect Plumbing.of(3, junction(1, tip(1, bo), junction(1, tip(1, cleo), tip(1, ada)))) is none
 }

@@ -13,7 +13,7 @@ pub const eve: Shower = 4
 
 pub fn tip(beats: Beats, shower: Shower) -> Pipe { Pipe { beats, end: :shower(shower) } }
 
-pub fn fork(beats: Beats, left: Pipe, right: Pipe) -> Pipe {
+pub fn junction(beats: Beats, left: Pipe, right: Pipe) -> Pipe {
   Pipe { beats, end: :junction(left, right) }
 }
 
@@ -21,7 +21,7 @@ pub fn fork(beats: Beats, left: Pipe, right: Pipe) -> Pipe {
 //          2     1     2
 //          Bo   Cleo  Dev
 pub fn row_house() -> Plumbing {
-  trunk = fork(3, tip(2, bo), fork(4, tip(1, cleo), fork(5, tip(2, dev), tip(6, eve))))
+  trunk = junction(3, tip(2, bo), junction(4, tip(1, cleo), junction(5, tip(2, dev), tip(6, eve))))
   Plumbing.of(5, trunk) else panic("the sample is a tree")
 }
 

@@ -3,7 +3,7 @@ import ./layout
 import ./notebook { Duet }
 import ./pipe_list
 import ./plumbing { Pipe }
-import ./samples { fork, tip }
+import ./samples { junction, tip }
 
 // Building 1 has these pipes when it has five showers:
 //
@@ -127,7 +127,7 @@ fn rearranged(pipe: Pipe, sung: Int, showers: ShowerCount) -> Pipe {
     :shower(shower) if shower < sung => pipe
     :shower(shower) => tip(pipe.beats + 1, if shower + 1 < showers { shower + 1 } else { sung })
     :junction(left, right) =>
-      fork(pipe.beats, rearranged(left, sung, showers), rearranged(right, sung, showers))
+      junction(pipe.beats, rearranged(left, sung, showers), rearranged(right, sung, showers))
   }
 }
 

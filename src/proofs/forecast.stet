@@ -44,11 +44,11 @@ proof fn goes_one_way(one: Shower, other: Shower, newcomer: Shower) {
   }
 }
 
-// Whether one of the routes is the one that the method takes in this building.
-spec fn has_true_route(routes: [Route], placed: Int, truth: Pipe) -> Bool {
-  any route in routes {
-    route.layout == method.layout_of(placed, truth)
-      and route.duets == method.duets_for(placed, truth)
+// Whether one of the candidates is the one that the method takes in this building.
+spec fn has_true_candidate(candidates: [Candidate], placed: Int, truth: Pipe) -> Bool {
+  any candidate in candidates {
+    candidate.layout == method.layout_of(placed, truth)
+      and candidate.duets == method.duets_for(placed, truth)
   }
 }
 
@@ -56,7 +56,7 @@ proof fn rest_is_within_worst_case(placed: Int, showers: ShowerCount) {
   require 2 <= placed <= showers
   claim every truth: Pipe {
     method.duets_for(showers, truth) - method.duets_for(placed, truth)
-      <= method.most_duets(showers) - method.most_duets(placed)
+      <= method.worst_case(showers) - method.worst_case(placed)
   }
 
   decreases showers - placed

@@ -22,9 +22,9 @@ spec fn crowded_tip(pipe: Pipe) -> Shower {
 }
 
 // The most duets that it takes to place this many showers.
-pub spec fn most_duets(placed: Int) -> Int {
+pub spec fn worst_case(placed: Int) -> Int {
   if placed <= 2 or placed > plumbing.max_showers { return 1 }
-  most_duets(placed - 1) + 1 + most_partners(placed - 2)
+  worst_case(placed - 1) + 1 + most_partners(placed - 2)
 }
 
 // Facts about any plumbing.

@@ -54,7 +54,7 @@ spec fn is_placed(
 
 // The same, for the trunk once the first `count` showers have been placed.
 spec fn has_placed(trunk: Pipe, count: Int, duets: Int, singers: any Singers) -> Bool {
-  tips(trunk) == count - 1 and duets <= most_duets(count) and every building: Plumbing {
+  tips(trunk) == count - 1 and duets <= worst_case(count) and every building: Plumbing {
     truth = building.trunk
     if singers.is_true_of(building) {
       joins(trunk, count)
