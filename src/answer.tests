@@ -1,31 +1,8 @@
 import random
 import ./buildings { BuildingNumber }
 import ./layout
-import ./pipe_list
 import ./plumbing { ShowerCount }
-import ./samples { bo, cleo, dev }
-
-// Draws a building's pipes in a random order and direction, with its junctions' names shuffled.
-fn scrambled(building: Plumbing, seed: Int) -> Diagram {
-  var rng = random.new(seed), links = pipe_list.links_of(building), plan = Diagram(building.showers)
-  var names = List.filled_by(links.size, number => "n{number}")
-  rng.shuffle(edit names)
-  rng.shuffle(edit links)
-  for link in links {
-    var ends = [link.from, link.to].map(end => {
-      if end < pipe_list.first_junction {
-        Place.shower(end)
-      } else {
-        Place.junction(names[end - pipe_list.first_junction])
-      }
-    })
-
-    rng.shuffle(edit ends)
-    plan.lay(Link { from: ends[0], to: ends[1], beats: link.beats })
-  }
-
-  plan
-}
+import ./samples { bo, cleo, dev, scrambled }
 
 test "names and the order of drawing don't matter, but every length does" (
   number: BuildingNumber,
@@ -34,7 +11,8 @@ test "names and the order of drawing don't matter, but every length does" (
   pick: u8,
 ) {
   building = buildings.plumbing_of(number, showers)
-  var plan = scrambled(building, seed)
+  var plan = Diagram(showers)
+  for drawn in scrambled(building, seed) { plan.lay(drawn) }
   expect layout.first_difference(plumbing_of(plan), building) is none
 
   link = plan.links[Int(pick) % plan.links.size]

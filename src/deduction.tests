@@ -1,6 +1,6 @@
 import random
 import ./buildings { BuildingNumber }
-import ./samples { ada, bo, cleo, dev, eve, notes_of, random_notes, row_house }
+import ./samples { UpTo9Showers, ada, bo, cleo, dev, eve, notes_of, random_notes, row_house }
 
 test "a shower is settled by two duets, unless they lead to a junction that's taken" {
   start: List<(Shower, Shower)> = [(bo, cleo), (cleo, dev), (bo, dev), (eve, bo), (eve, cleo)]
@@ -28,11 +28,9 @@ test "whatever was heard, all that's deduced is true" (
   }
 }
 
-type FewShowers = Int where 3 <= it <= 9
-
 test "another duet never loses a delay that was deduced" (
   number: BuildingNumber,
-  showers: FewShowers,
+  showers: UpTo9Showers,
   seed: Int,
 ) {
   var rng = random.new(seed), notes = Notebook {}, earlier = Notebook {}

@@ -1,15 +1,8 @@
 import random
 import ./buildings { BuildingNumber, plumbing_of }
 import ./plumbing { Plumbing }
-import ./samples { ada, adas_notes, bo, cleo, dev, eve, notes_of, random_notes }
-
-fn every_pair(showers: ShowerCount) -> List<(Shower, Shower)> {
-  var pairs = List<(Shower, Shower)>()
-  for b in 0..showers {
-    for a in 0..b { pairs.push((a, b)) }
-  }
-
-  pairs
+import ./samples {
+  UpTo12Showers, ada, adas_notes, bo, cleo, dev, eve, every_pair, notes_of, random_notes,
 }
 
 test "with no notes, it's the method's worst case" {
@@ -27,11 +20,9 @@ test "the method's own duets give its true count, and so do all the pairs" (
   expect most_duets(notes_of(building, every_pair(showers)), showers) == notes.duets.size
 }
 
-type SomeShowers = Int where 3 <= it <= 12
-
 test "it's never below the true count, and another duet never raises it" (
   number: BuildingNumber,
-  showers: SomeShowers,
+  showers: UpTo12Showers,
   seed: Int,
 ) {
   building = plumbing_of(number, showers)

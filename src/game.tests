@@ -1,11 +1,5 @@
 import ./choir { NoDuetsLeft }
-import ./samples { ada, bo, cleo, dev, eve, junction, row_house, tip }
-
-// Only Dev and Eve's duet tells this from the row house.
-fn near_miss() -> Plumbing {
-  trunk = junction(3, tip(2, bo), junction(4, tip(1, cleo), junction(6, tip(1, dev), tip(5, eve))))
-  Plumbing.of(5, trunk) else panic("it's a tree")
-}
+import ./samples { ada, cleo, dev, eve, near_miss, row_house }
 
 test "a wrong answer costs a duet the first time, and nothing the second" {
   var game = Game(row_house())

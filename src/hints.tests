@@ -3,7 +3,9 @@ import ./buildings { BuildingNumber }
 import ./diagram { Link }
 import ./layout
 import ./method
-import ./samples { ada, adas_notes, bo, cleo, dev, eve, notes_of, random_notes, row_house }
+import ./samples {
+  UpTo12Showers, ada, adas_notes, bo, cleo, dev, eve, notes_of, random_notes, row_house,
+}
 
 // Does as the hints say until they say to check, and returns the duets that they asked for.
 fn follow_hints(building: Plumbing, start: Notebook) -> List<Duet> {
@@ -26,10 +28,7 @@ fn follow_hints(building: Plumbing, start: Notebook) -> List<Duet> {
   copy notes.duets[start.duets.size..]
 }
 
-// The script in test/ plays the largest buildings.
-type Smaller = Int where 3 <= it <= 12
-
-test "hints alone win, with just Ada's duets" (number: BuildingNumber, showers: Smaller) {
+test "hints alone win, with just Ada's duets" (number: BuildingNumber, showers: UpTo12Showers) {
   building = buildings.plumbing_of(number, showers)
   asked = follow_hints(building, Notebook {})
   expect asked == adas_notes(building).duets and asked.size <= method.allowance(showers)
@@ -48,7 +47,7 @@ fn jumbled(duets: [Duet], edit rng: random.Rng) -> Notebook {
 
 test "after any of Ada's first duets, however they were sung, the hints ask for the rest" (
   number: BuildingNumber,
-  showers: Smaller,
+  showers: UpTo12Showers,
   seed: Int,
 ) {
   building = buildings.plumbing_of(number, showers)
@@ -60,7 +59,7 @@ test "after any of Ada's first duets, however they were sung, the hints ask for 
 
 test "with one of her duets missing, or one too many, a hint builds on the notes as they are" (
   number: BuildingNumber,
-  showers: Smaller,
+  showers: UpTo12Showers,
   seed: Int,
 ) {
   building = buildings.plumbing_of(number, showers)
@@ -85,7 +84,7 @@ test "with one of her duets missing, or one too many, a hint builds on the notes
 
 test "hints lead to the answer from any notes" (
   number: BuildingNumber,
-  showers: Smaller,
+  showers: UpTo12Showers,
   seed: Int,
 ) {
   building = buildings.plumbing_of(number, showers)

@@ -1,4 +1,4 @@
-import ./samples { bo, cleo, dev, eve, junction, row_house, tip }
+import ./samples { bo, cleo, dev, eve, junction, near_miss, row_house, tip }
 
 fn house(trunk: Pipe) -> Plumbing { Plumbing.of(5, trunk) else panic("it's a tree") }
 
@@ -9,7 +9,5 @@ test "the order of a junction's branches makes no difference" {
 }
 
 test "a difference is found even if the first shower can't hear it" {
-  shifted =
-    junction(3, tip(2, bo), junction(4, tip(1, cleo), junction(6, tip(1, dev), tip(5, eve))))
-  expect first_difference(house(shifted), row_house()) == (dev, eve)
+  expect first_difference(near_miss(), row_house()) == (dev, eve)
 }

@@ -1,9 +1,10 @@
 import random
+import ./conversation { say }
 import ./layout
 import ./notebook { Duet }
 import ./pipe_list
 import ./plumbing { Pipe }
-import ./samples { junction, tip }
+import ./samples { UpTo5Showers, junction, scrambled, tip }
 
 // Building 1 has these pipes when it has five showers:
 //
@@ -13,23 +14,16 @@ import ./samples { junction, tip }
 //           └──1─ Cleo
 fn five_showers() -> Session { Session(1, 5) }
 
-// Types each line, and returns the last reply.
-fn Session.say(edit self, lines: [Text]) -> Text {
-  var last = ""
-  for line in lines { last = @reply(line) }
-  last
-}
-
 test "a repeat or a mistake costs nothing" {
   var game = five_showers()
   expect game.reply("a b") == "Ada sings, and Bo joins in 19 beats later. 8 duets left."
   expect game.reply("b a").ends_with("19 beats later. You'd heard that, so it's free.")
-  expect game.say(["a a", "a f", "duet", "sing a c", "notes"]).ends_with("8 duets left.")
+  expect say(edit game, ["a a", "a f", "duet", "sing a c", "notes"]).ends_with("8 duets left.")
 }
 
 test "the notes show each duet" {
   var game = five_showers()
-  expect game.say(["a b", "c a", "d e", "notes"]) == """
+  expect say(edit game, ["a b", "c a", "d e", "notes"]) == """
            A  B  C   D
     Bo    19
     Cleo   5  .
@@ -54,18 +48,19 @@ test "the diagram is compared with the duets that were heard, and no others" {
   expect game.reply("pipe a b 7") == "  Ada ─7─ Bo"
   expect game.reply("a b").ends_with("\nBut your diagram makes it 7.")
   expect game.reply("diagram").ends_with("makes it 7 from Ada to Bo, but you heard 19.")
-  expect game.say(["pipe a b 19", "a b"]).ends_with("\nYour diagram agrees.")
+  expect say(edit game, ["pipe a b 19", "a b"]).ends_with("\nYour diagram agrees.")
 }
 
-const all_but_eve: List<Text> = [
+const pipes_without_eve: List<Text> = [
   "pipe a x 4", "pipe x c 1", "pipe x y 3", "pipe y d 1", "pipe y b 12",
 ]
 
 test "the right diagram wins" {
   var game = five_showers()
-  expect game.say(all_but_eve + ["check"]) == "Not yet: your diagram has no path from Ada to Eve."
+  expect say(edit game, pipes_without_eve + ["check"])
+    == "Not yet: your diagram has no path from Ada to Eve."
   expect not game.is_over()
-  expect game.say(["b e", "tap e b a 5 3", "check"]) == """
+  expect say(edit game, ["b e", "tap e b a 5 3", "check"]) == """
     That's it! The whole building comes in on the chord.
     You used 1 of 9 duets, and beat Ada's own method, which takes 7. Bravo!
     """
@@ -76,7 +71,7 @@ test "the right diagram wins" {
 test "a wrong diagram is disproved by a duet" {
   var game = five_showers()
   clash = "Your diagram makes it 10 from Bo to Eve, but you heard 8."
-  expect game.say(all_but_eve + ["tap e b a 6 4", "check"])
+  expect say(edit game, pipes_without_eve + ["tap e b a 6 4", "check"])
     == "Not quite. Bo and Eve try it out, and that takes a duet. 8 duets left.\n{clash}"
   expect game.reply("check") == clash
   expect not game.is_over()
@@ -84,9 +79,9 @@ test "a wrong diagram is disproved by a duet" {
 
 test "with no duets left, a wrong diagram loses and the plumbing is shown" {
   var game = five_showers()
-  expect game.say(["a b", "a c", "a d", "a e", "b c", "b d", "c d", "c e", "d e", "b e"])
+  expect say(edit game, ["a b", "a c", "a d", "a e", "b c", "b d", "c d", "c e", "d e", "b e"])
     .starts_with("The hot water has run out.")
-  expect game.say(all_but_eve + ["tap e b a 6 4", "check"]) == """
+  expect say(edit game, pipes_without_eve + ["tap e b a 6 4", "check"]) == """
     A sour note, and the water has run cold. This is how the pipes go:
       Ada ─4─ j1 ─3─ j2 ─7─ j3 ─5─ Bo
               │      │      └───3─ Eve
@@ -99,11 +94,12 @@ test "with no duets left, a wrong diagram loses and the plumbing is shown" {
 
 test "with no duets left, an unfinished diagram or one that clashes can still be put right" {
   var game = five_showers()
-  _ = game.say(["a b", "a c", "a d", "a e", "b c", "b d", "c d", "c e", "d e"])
-  expect game.say(all_but_eve + ["check"]).starts_with("Not yet:") and not game.is_over()
-  expect game.say(["tap e b a 5 4", "check"]).starts_with("Your diagram makes it")
+  _ = say(edit game, ["a b", "a c", "a d", "a e", "b c", "b d", "c d", "c e", "d e"])
+  expect say(edit game, pipes_without_eve + ["check"]).starts_with("Not yet:")
+    and not game.is_over()
+  expect say(edit game, ["tap e b a 5 4", "check"]).starts_with("Your diagram makes it")
   expect not game.is_over()
-  expect game.say(["undo", "tap e b a 5 3", "check"]).starts_with("That's it!")
+  expect say(edit game, ["undo", "tap e b a 5 3", "check"]).starts_with("That's it!")
 }
 
 test "the welcome is the same in every building of a size, apart from its number" (
@@ -117,7 +113,7 @@ test "the welcome is the same in every building of a size, apart from its number
 test "a hint doesn't depend on pipes that haven't been heard" {
   var one = Session(each(1..20), 5), other = Session(20, 5)
   expect one.reply("hint") == other.reply("hint")
-  expect one.say(["pipe a b 7", "hint"]) == other.say(["pipe a b 7", "hint"])
+  expect say(edit one, ["pipe a b 7", "hint"]) == say(edit other, ["pipe a b 7", "hint"])
 }
 
 // The same pipes, except that each shower from `sung` on is further away, and in the next one's
@@ -147,23 +143,25 @@ test "after each duet, hints and locate are the same in buildings that differ on
 
 test "a hint says what's wrong with the diagram, or what it still lacks" {
   var game = five_showers()
-  expect game.say(["a b", "pipe a b 7", "hint"])
+  expect say(edit game, ["a b", "pipe a b 7", "hint"])
     .starts_with("Your notes make it 19 from Ada to Bo, and your diagram makes it 7.")
 
-  _ = game.say(["undo", "a c", "b c", "a d", "b d", "a e", "b e"] + all_but_eve)
-  expect game.say(["pipe e z 3", "hint"]) == "You've heard all you need. Now join up Eve."
+  _ = say(edit game, ["undo", "a c", "b c", "a d", "b d", "a e", "b e"] + pipes_without_eve)
+  expect say(edit game, ["pipe e z 3", "hint"]) == "You've heard all you need. Now join up Eve."
 }
 
 test "locate still has a delay that it worked out, after more duets" {
   var game = Session(9, 5)
-  lesson = game.say(["c e", "b d", "b c", "b e", "c d", "locate b d e"])
+  lesson = say(edit game, ["c e", "b d", "b c", "b e", "c d", "locate b d e"])
   expect lesson.starts_with("Bo to Dev is 9, Bo to Eve is 7, and Dev to Eve is 10.")
-  expect game.say(["a b", "a e", "locate b d e"]) == lesson
+  expect say(edit game, ["a b", "a e", "locate b d e"]) == lesson
 }
 
 test "a hint doesn't spend a duet on a delay that the notes give" {
   var game = Session(4, 8)
-  _ = game.say(["h g", "h d", "g d", "h b", "g b", "d e", "h e", "c f", "c b", "f b", "c e", "f e"])
+  _ = say(edit game, [
+    "h g", "h d", "g d", "h b", "g b", "d e", "h e", "c f", "c b", "f b", "c e", "f e",
+  ])
 
   // Bo and Eve leave the path from Cleo to Finn at different junctions, which gives their delay.
   // Then Bo and Dev leave the path from Eve to Hana at different ones, which gives theirs.
@@ -180,9 +178,10 @@ test "a hint doesn't spend a duet on a delay that the notes give" {
 
 test "a hint doesn't ask for a duet when there's none left" {
   var game = five_showers()
-  expect game.say(["a b", "a c", "a d", "a e", "b c", "b d", "c d", "c e", "d e", "hint"])
+  expect say(edit game, ["a b", "a c", "a d", "a e", "b c", "b d", "c d", "c e", "d e", "hint"])
     == "Start with one whole path: pipe Ada Bo 19"
-  expect game.say(all_but_eve + ["hint"]).ends_with("there's none left. Draw your best guess.")
+  expect say(edit game, pipes_without_eve + ["hint"])
+    .ends_with("there's none left. Draw your best guess.")
 }
 
 test "the worked example doesn't give this building's neighbors a false delay" {
@@ -193,7 +192,7 @@ test "the worked example doesn't give this building's neighbors a false delay" {
 
 test "giving up shows the plumbing and ends the game, however many duets were spent" {
   var game = five_showers()
-  expect game.say(["c d", "c e", "d e", "solve"]).ends_with("""
+  expect say(edit game, ["c d", "c e", "d e", "solve"]).ends_with("""
       Ada ─4─ j1 ─3─ j2 ─7─ j3 ─5─ Bo
               │      │      └───3─ Eve
               │      └───1─ Dev
@@ -272,18 +271,10 @@ test "a building's pipes win, typed in any order and with any names" (
   showers: ShowerCount,
   seed: Int,
 ) {
-  var rng = random.new(seed), links = pipe_list.links_of(buildings.plumbing_of(number, showers))
-  var game = Session(number, showers), names = List.filled_by(links.size, at => "tee{at}")
-  rng.shuffle(edit links)
-  rng.shuffle(edit names)
-  for link in links {
+  var game = Session(number, showers)
+  for link in scrambled(buildings.plumbing_of(number, showers), seed) {
     expect game.reply("check").starts_with("Not yet:")
-    var ends = [link.from, link.to].map(end => {
-      if end < pipe_list.first_junction { name(end) } else { names[end - pipe_list.first_junction] }
-    })
-
-    rng.shuffle(edit ends)
-    _ = game.reply("pipe {ends[0]} {ends[1]} {link.beats}")
+    _ = game.reply("pipe {link.from.label()} {link.to.label()} {link.beats}")
   }
 
   expect game.reply("check").starts_with("That's it!")
@@ -327,7 +318,6 @@ test "the walk-through prints true delays" (number: BuildingNumber, showers: Sho
 // Three of these name showers in the smallest building, and the others name junctions.
 type Spot = ada | bo | cleo | dev | eve | x | y
 type Length = Int where 0 <= it <= 12
-type FewShowers = Int where 3 <= it <= 5
 
 type Line =
   | duet(Spot, Spot)
@@ -356,14 +346,14 @@ fn Line.typed(self) -> Text {
 
 test "any line gets a reply, and only a duet or a check can cost anything" (
   number: BuildingNumber,
-  showers: FewShowers,
+  showers: UpTo5Showers,
   lines: List<Line>,
 ) {
   var game = Session(number, showers)
   for line in lines {
     before = game.game.choir.duets_left()
     expect not game.reply(line.typed()).is_empty()
-    expect not game.say(["notes", "diagram", "hint"]).is_empty()
+    expect not say(edit game, ["notes", "diagram", "hint"]).is_empty()
     may_cost = (commands.parse(line.typed(), showers) is :duet(_, _) | :check) catch _ { false }
     expect before - game.game.choir.duets_left() <= if may_cost { 1 } else { 0 }
   }

@@ -1,14 +1,16 @@
+import ./conversation { say }
+
 // Plays building 1 with five showers, where Ada takes 7 of the 9 duets.
 fn stars_after(lines: [Text]) -> Text {
   var game = Session(1, 5)
-  for line in lines { _ = game.reply(line) }
+  _ = say(edit game, lines)
   if game.is_over() { sentence(earned(game)) } else { "It hasn't ended." }
 }
 
 const seven_duets: List<Text> = ["a b", "a c", "a d", "a e", "b c", "b d", "c d"]
-const all_but_eve: List<Text> = ["pipe a b 19", "tap c a b 4 1", "tap d a b 7 1"]
-const right: List<Text> = all_but_eve + ["tap e b a 5 3", "check"]
-const wrong: List<Text> = all_but_eve + ["tap e b a 6 4", "check"]
+const taps_without_eve: List<Text> = ["pipe a b 19", "tap c a b 4 1", "tap d a b 7 1"]
+const right: List<Text> = taps_without_eve + ["tap e b a 5 3", "check"]
+const wrong: List<Text> = taps_without_eve + ["tap e b a 6 4", "check"]
 
 test "a win is thrifty with as many duets as Ada takes, and not with one more" {
   expect stars_after(right) == "Stars: solved, unaided, thrifty."
@@ -30,5 +32,5 @@ test "a hint costs its star for good, but locate, help and a mistyped hint don't
 
 test "a loss earns none, and nor does solve, even with the right diagram" {
   expect stars_after(seven_duets + ["c e", "d e"] + wrong) == "Stars: none."
-  expect stars_after(all_but_eve + ["tap e b a 5 3", "solve"]) == "Stars: none."
+  expect stars_after(taps_without_eve + ["tap e b a 5 3", "solve"]) == "Stars: none."
 }

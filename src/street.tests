@@ -1,18 +1,13 @@
 import ./answer
 import ./buildings { BuildingNumber }
+import ./conversation { say }
 import ./forecast
 import ./neighbors { name }
 import ./plumbing { ShowerCount }
+import ./samples { UpTo5Showers }
 
 fn street_from(number: BuildingNumber, showers: ShowerCount) -> Street {
   Street(Address { number, showers })
-}
-
-// Types each line, and returns the last reply.
-fn Street.say(edit self, lines: [Text]) -> Text {
-  var last = ""
-  for line in lines { last = @reply(line) }
-  last
 }
 
 // The lines that draw a building's pipes.
@@ -21,11 +16,11 @@ fn right_pipes(address: Address) -> List<Text> {
   plan.links.map(link => "pipe {link.from.label()} {link.to.label()} {link.beats}")
 }
 
-fn Street.win(edit self) -> Text { @say(right_pipes(@diary.address()) + ["check"]) }
+fn Street.win(edit self) -> Text { say(edit self, right_pipes(@diary.address()) + ["check"]) }
 
 test "a win gains its stars, and the next doorway follows, with one more shower" {
   var street = street_from(2, 3)
-  _ = street.say(["a b", "hint"])
+  _ = say(edit street, ["a b", "hint"])
   expect street.win() == """
     That's it! The whole building comes in on the chord.
     You used 1 of 3 duets, and beat Ada's own method, which takes 3. Bravo!
@@ -45,7 +40,7 @@ test "a win gains its stars, and the next doorway follows, with one more shower"
 
 test "the next building starts with no notes, diagram, undo or hint" {
   var street = street_from(2, 4), fresh = Session(3, 4)
-  _ = street.say(["a b", "pipe a b 3", "hint", "solve"])
+  _ = say(edit street, ["a b", "pipe a b 3", "hint", "solve"])
   for line in ["notes", "diagram", "undo"] { expect street.reply(line) == fresh.reply(line) }
   expect street.win().contains("\nStars: solved, unaided, thrifty.\n")
 }
@@ -55,7 +50,7 @@ test "numbers go round to 0, showers stop at 26, and the list follows the fifth 
   _ = street.reply("solve")
   for _ in 0..3 { _ = street.win() }
   expect not street.is_over()
-  expect street.say(["a b", "a c", "solve"]).ends_with("""
+  expect say(edit street, ["a b", "a c", "solve"]).ends_with("""
     Stars: none.
 
     Door 1: building 9223372036854775806, 25 showers, 0 duets. Stars: none.
@@ -109,7 +104,7 @@ test "the stars in reach don't tell apart two buildings that have sounded the sa
 
 test "thrifty can be listed after it's lost, even where the notes settle the pipes" {
   var street = street_from(59, 6)
-  _ = street.say(["a c", "a f", "b c", "b d", "b e", "b f", "c d", "c e", "d e", "e f"])
+  _ = say(edit street, ["a c", "a f", "b c", "b d", "b e", "b f", "c d", "c e", "d e", "e f"])
   expect street.reply("street").contains("10 duets so far. In reach: solved, unaided, thrifty.\n")
   expect street.reply("help").contains("\"thrifty\" can still be listed after it's lost")
   expect street.win().contains("Ada's own method takes 9.\nStars: solved, unaided.")
@@ -117,7 +112,7 @@ test "thrifty can be listed after it's lost, even where the notes settle the pip
 
 test "after Ada's own duets, one more loses thrifty" {
   var street = street_from(1, 5)
-  _ = street.say(["a b", "a c", "b c", "a d", "b d", "a e", "b e", "e b"])
+  _ = say(edit street, ["a b", "a c", "b c", "a d", "b d", "a e", "b e", "e b"])
   expect street.reply("street").contains("7 duets so far. In reach: solved, unaided, thrifty.\n")
   _ = street.reply("c e")
   expect street.reply("street").contains("8 duets so far. In reach: solved, unaided.\n")
@@ -127,7 +122,7 @@ fn Street.reopened(self) -> Street { Street.reopen(@diary) else panic("its moves
 
 test "a reopened street shows the doorway, the notes and the diagram" {
   var street = street_from(2, 3)
-  _ = street.say(["a b", "a c", "pipe a b 9", "quit"])
+  _ = say(edit street, ["a b", "a c", "pipe a b 9", "quit"])
   expect street.reopened().welcome_back() == """
     Door 1 of 5: building 2, with 1 duet left.
       Ada, Bo and Cleo.
@@ -145,7 +140,7 @@ test "a reopened street shows the doorway, the notes and the diagram" {
 
 test "only the lines that change something are written down" {
   var street = street_from(2, 3)
-  _ = street.say([
+  _ = say(edit street, [
     "undo", "a b", "b a", "hint", "hint", "cut a", "pipe a b 9", "check", "undo", "?",
   ])
   expect street.diary.moves == ["a b", "hint", "pipe a b 9", "undo"]
@@ -156,7 +151,6 @@ test "a diary whose moves end the building is refused" {
   expect Street.reopen(diary) is none
 }
 
-type FewShowers = Int where 3 <= it <= 5
 type Word = hint | undo | check | notes | diagram | locate | solve
 
 type Step = say(Word) | duet(u8, u8) | pipe(u8, u8) | cut(u8) | answer(is_right: Bool) | other(Text)
@@ -175,7 +169,7 @@ fn Step.lines(self, here: Address) -> List<Text> {
 
 test "a street that's reopened after every line goes just as one that's never left" (
   number: BuildingNumber,
-  showers: FewShowers,
+  showers: UpTo5Showers,
   steps: List<Step>,
 ) {
   var stayed = street_from(number, showers), left = street_from(number, showers)
@@ -201,7 +195,7 @@ fn adas_count(here: Address) -> Int {
 // The model is a single game for each building, with the stars read from what that game says.
 test "each building plays as a single game does, and its stars go by the words of that game" (
   number: BuildingNumber,
-  showers: FewShowers,
+  showers: UpTo5Showers,
   steps: List<Step>,
 ) {
   var street = street_from(number, showers), here = Address { number, showers }
