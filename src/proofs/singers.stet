@@ -95,7 +95,7 @@ proof fn fork_shows_the_way(pipe: Pipe, newcomer: Shower, depth: Int, fork: Int,
   require fork_depth(truth, crowded_tip(pipe), newcomer) == top_of(newcomer, depth, truth) + fork
   claim leads_on(pipe, newcomer, depth, fork, truth)
 
-  forks_above_both(truth, crowded_tip(pipe), newcomer)
+  forks_above_both(truth, crowded_tip(pipe), newcomer)  // So the fork is above both showers.
   overshoots_by(pipe, newcomer, depth, fork, truth)
   if pipe.end is :junction(left, right) {
     (crowded, other) = if tips(left) >= tips(right) { (left, right) } else { (right, left) }
@@ -194,6 +194,6 @@ proof fn same_forks_give_same_delays(trunk: Pipe, count: Int) {
     }
   } by {
     plumbing.path_passes_fork(trunk, a, b)
-    plumbing.path_passes_fork(truth, a, b)
+    plumbing.path_passes_fork(truth, a, b)  // Both paths are the same sum of forks.
   }
 }
