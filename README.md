@@ -186,7 +186,9 @@ the tests.
   the library to replace only those bytes, or a FILE that has gone.
 
 ## What's only tested
-Tests try these rules on chosen and random cases, but no proof covers them.
+Tests try these rules on chosen and random cases, but no proof covers them. Each module in src/ has
+its tests beside it. Those in src/scenes/ play whole runs, with a file for each subject, and include
+the examples above. The scripts in test/ try the built program.
 
 **A game**
 - Your line is read as the right command, and no line crashes the game.
